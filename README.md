@@ -1,0 +1,3 @@
+# Wings That Make Weather
+
+A game in a web page, written in Stet. SPEC.md has the brief.
