@@ -1,0 +1,84 @@
+// A cloud stays fair for as long as it's small. Once it holds enough water it's a storm, which
+// brews for most of a circuit and then rains, a unit at a time, until nothing is left.
+import ./island { Wind }
+import ./ring { Place }
+
+pub const storm_water = 10
+pub const brewing_ticks = 540
+pub const ticks_per_drop = 30
+
+// A new cloud has no updraft yet, so she meets the lift that she makes on her next circuit.
+pub const settling_ticks = 90
+
+// A cloud with more water than this is no wider, and no slower.
+const full_grown = 24
+
+pub type Stage = fair | brewing | raining
+pub type Draft = still | up | down
+
+pub data Cloud { id: Int, place: Place, water: Int, age: Int = 0, storm_age: Int = 0 }
+  where water >= 1 and age >= 0 and storm_age >= 0
+
+pub fn Cloud.stage(self) -> Stage {
+  if @storm_age >= brewing_ticks { return :raining }
+  if @storm_age > 0 or @water >= storm_water { :brewing } else { :fair }
+}
+
+pub fn Cloud.draft(self) -> Draft {
+  if @stage() == :raining { return :down }
+  if @age >= settling_ticks { :up } else { :still }
+}
+
+pub fn Cloud.radius(self) -> Int { 1200 + 80 * min(@water, full_grown) }
+
+// A heavy cloud lags behind the wind, so lighter ones catch up with it.
+pub fn Cloud.speed(self, wind: Wind) -> Int { wind * (72 - min(@water, full_grown)) / 72 }
+
+pub fn Cloud.covers(self, place: Place) -> Bool { ring.offset(@place, place).abs() <= @radius() }
+
+pub fn Cloud.touches(self, other: Cloud) -> Bool {
+  ring.offset(@place, other.place).abs() <= @radius() + other.radius()
+}
+
+// Whether a unit of water falls from the middle of this cloud in the coming tick.
+pub fn Cloud.is_dropping(self) -> Bool { @stage() == :raining and @storm_age % ticks_per_drop == 0 }
+
+// The cloud a tick later, or none if it has rained itself out.
+pub fn Cloud.after_tick(self, wind: Wind) -> Cloud? {
+  water = @water - (if @is_dropping() { 1 } else { 0 })
+  if water == 0 { return none }
+  Cloud {
+    id: @id,
+    place: ring.wrap(@place + @speed(wind)),
+    water,
+    age: @age + 1,
+    storm_age: if @stage() == :fair { 0 } else { @storm_age + 1 },
+  }
+}
+
+// Two clouds become one at the center of their weight. It's as far along as the older of them was.
+pub fn merge(a: Cloud, b: Cloud) -> Cloud {
+  claim result.water == a.water + b.water
+
+  water = a.water + b.water
+  Cloud {
+    id: if a.water >= b.water { a.id } else { b.id },
+    place: ring.wrap(a.place + ring.offset(a.place, b.place) * b.water / water),
+    water,
+    age: max(a.age, b.age),
+    storm_age: max(a.storm_age, b.storm_age),
+  }
+}
+
+// Puts a cloud among others, merging it with every one that it touches as it grows.
+pub fn gather(edit clouds: List<Cloud>, arrival: Cloud) {
+  claim clouds.sum(cloud => cloud.water) == old clouds.sum(cloud => cloud.water) + arrival.water
+  claim clouds.size <= old clouds.size + 1
+
+  var grown = arrival
+  while clouds.find_where(other => other.touches(grown)) is some(at) {
+    grown = merge(clouds.remove(at), grown)
+  }
+
+  clouds.push(grown)
+}

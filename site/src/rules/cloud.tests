@@ -1,0 +1,28 @@
+test "clouds merge at the center of their weight, even across the ring's start" {
+  heavy = Cloud { id: 1, place: 71000, water: 6, age: 5 }
+  light = Cloud { id: 2, place: 1000, water: 2, age: 200 }
+  expect merge(heavy, light) == Cloud { id: 1, place: 71500, water: 8, age: 200 }
+  expect merge(light, heavy) == merge(heavy, light)
+}
+
+test "a cloud that grows by merging takes in the next one that it then reaches" {
+  var clouds: List<Cloud> = [
+    Cloud { id: 1, place: 13600, water: 2 },
+    Cloud { id: 2, place: 9500, water: 14 },
+    Cloud { id: 3, place: 40000, water: 2 },
+  ]
+  gather(edit clouds, Cloud { id: 4, place: 10000, water: 4 })
+  expect clouds.map(cloud => (cloud.id, cloud.water)) == [(3, 2), (2, 20)]
+}
+
+test "ten units make a storm, and a storm stays one as it empties" {
+  expect Cloud { id: 0, place: 0, water: 9 }.stage() == :fair
+  expect Cloud { id: 0, place: 0, water: 10 }.stage() == :brewing
+  expect Cloud { id: 0, place: 0, water: 1, storm_age: 700 }.stage() == :raining
+}
+
+test "a light cloud drifts faster than a heavy one, whichever way the wind blows" {
+  (light, heavy) = (Cloud { id: 0, place: 0, water: 6 }, Cloud { id: 1, place: 0, water: 24 })
+  expect (light.speed(12), heavy.speed(12)) == (11, 8)
+  expect (light.speed(-12), heavy.speed(-12)) == (-11, -8)
+}

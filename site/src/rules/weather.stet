@@ -1,0 +1,98 @@
+// All of the island's water. Each unit starts as mist, may be lifted into a cloud, and may then
+// land as rain.
+import ./cloud { Cloud, Draft }
+import ./island { Island, Wind }
+import ./ring { Place }
+
+// A wingbeat needs this much mist under it to make any cloud.
+pub const enough_mist = 4
+
+// The mist is thickest near the water, so a beat that's made down in it lifts more.
+pub const mist_top = 2600
+pub const low_scoop = 4
+pub const high_scoop = 2
+
+pub type Weather {
+  // `mist` and `landed` have a count for each strip.
+  pub readonly mist: List<Int>,
+  pub readonly clouds: List<Cloud>,
+  pub readonly landed: List<Int>,
+  pub readonly total: Int,
+  wind: Wind,
+  next_id: Int = 0,
+}
+  claim @mist.size == ring.strip_count and @landed.size == ring.strip_count
+  claim every units in @mist { units >= 0 }
+  claim every units in @landed { units >= 0 }
+  // No water is ever made or lost.
+  claim @mist.sum() + @clouds.sum(cloud => cloud.water) + @landed.sum() == @total
+
+pub fn Weather.at_dawn(island: Island) -> Weather {
+  claim result.clouds.is_empty() and result.landed.all(units => units == 0)
+  claim every strip in 0..ring.strip_count { result.mist[strip] == island.grounds[strip].mist }
+
+  mist = island.grounds.map(ground => ground.mist)
+  landed = List.filled(ring.strip_count, 0)
+  Weather { total: mist.sum(), mist, clouds: [], landed, wind: island.wind }
+}
+
+pub fn Weather.water_aloft(self) -> Int { @clouds.sum(cloud => cloud.water) }
+
+// A downstroke lifts mist from the strip beneath it into a cloud. Returns how much it lifted.
+pub fn Weather.beat(edit self, place: Place, height: Int) -> Int {
+  spec beneath = ring.strip_at(place)
+  claim result >= 0 and (result > 0) == (old @mist[beneath] >= enough_mist)
+  claim if result == 0 { identical(self, old self) }
+  claim @water_aloft() == old @water_aloft() + result
+  claim every strip in 0..ring.strip_count {
+    @mist[strip] == old @mist[strip] - (if strip == beneath { result } else { 0 })
+  }
+
+  claim @landed == old @landed and @total == old @total
+
+  strip = ring.strip_at(place)
+  if @mist[strip] < enough_mist { return 0 }
+  water = if height <= mist_top { low_scoop } else { high_scoop }
+  @mist[strip] -= water
+  cloud.gather(edit @clouds, Cloud { id: @next_id, place, water })
+  @next_id += 1
+  water
+}
+
+spec fn drops_on(strip: Int, clouds: [Cloud]) -> Int {
+  clouds.count(cloud => cloud.is_dropping() and ring.strip_at(cloud.place) == strip)
+}
+
+// In a tick the clouds rain, drift and merge.
+pub fn Weather.advance(edit self) {
+  // Left to itself, the weather never makes a cloud.
+  claim @mist == old @mist and @total == old @total
+  claim @clouds.size <= old @clouds.size and @water_aloft() <= old @water_aloft()
+
+  // Rain lands on the strip that's under the cloud it fell from, and nowhere else.
+  claim every strip in 0..ring.strip_count {
+    @landed[strip] == old @landed[strip] + drops_on(strip, old @clouds)
+  }
+
+  var drifted = List<Cloud>()
+  for at, each in @clouds {
+    invariant @landed.size == ring.strip_count and drifted.size <= at
+    invariant @landed.sum() >= old @landed.sum()
+    invariant @landed.sum() + drifted.sum(cloud => cloud.water)
+      == old @landed.sum() + @clouds[..at].sum(cloud => cloud.water)
+    invariant every strip in 0..ring.strip_count {
+      @landed[strip] == old @landed[strip] + drops_on(strip, @clouds[..at])
+    }
+
+    if each.is_dropping() { @landed[ring.strip_at(each.place)] += 1 }
+    if each.after_tick(@wind) is some(moved) { cloud.gather(edit drifted, moved) }
+  }
+
+  @clouds = drifted
+}
+
+pub fn Weather.draft_at(self, place: Place) -> Draft {
+  @clouds.first_where(cloud => cloud.covers(place))?.draft() else :still
+}
+
+pub fn Weather.has_storm(self) -> Bool { @clouds.any(cloud => cloud.stage() != :fair) }
