@@ -13,6 +13,9 @@ pub const settling_ticks = 90
 // A cloud with more water than this is no wider, and no slower.
 const full_grown = 24
 
+// How far from a cloud's edge a downstroke can be, and still feed it.
+const wake = 3200
+
 pub type Stage = fair | brewing | raining
 pub type Draft = still | up | down
 
@@ -34,11 +37,12 @@ pub fn Cloud.radius(self) -> Int { 1200 + 80 * min(@water, full_grown) }
 // A heavy cloud lags behind the wind, so lighter ones catch up with it.
 pub fn Cloud.speed(self, wind: Wind) -> Int { wind * (72 - min(@water, full_grown)) / 72 }
 
-pub fn Cloud.covers(self, place: Place) -> Bool { ring.offset(@place, place).abs() <= @radius() }
+// How far a place is beyond the cloud's edge.
+fn Cloud.gap_to(self, place: Place) -> Int { ring.offset(@place, place).abs() - @radius() }
 
-pub fn Cloud.touches(self, other: Cloud) -> Bool {
-  ring.offset(@place, other.place).abs() <= @radius() + other.radius()
-}
+pub fn Cloud.covers(self, place: Place) -> Bool { @gap_to(place) <= 0 }
+
+pub fn Cloud.touches(self, other: Cloud) -> Bool { @gap_to(other.place) <= other.radius() }
 
 // Whether a unit of water falls from the middle of this cloud in the coming tick.
 pub fn Cloud.is_dropping(self) -> Bool { @stage() == :raining and @storm_age % ticks_per_drop == 0 }
@@ -68,6 +72,13 @@ pub fn merge(a: Cloud, b: Cloud) -> Cloud {
     age: max(a.age, b.age),
     storm_age: max(a.storm_age, b.storm_age),
   }
+}
+
+// What she lifts is drawn into a cloud that's in her wake, so a run of beats grows one cloud.
+pub fn feed(edit clouds: List<Cloud>, puff: Cloud) {
+  near = clouds.find_last_where(other => other.gap_to(puff.place) <= wake)
+  fed = if near is some(at) { merge(clouds.remove(at), puff) } else { puff }
+  gather(edit clouds, fed)
 }
 
 // Puts a cloud among others, merging it with every one that it touches as it grows.

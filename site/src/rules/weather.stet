@@ -8,7 +8,7 @@ import ./ring { Place }
 pub const enough_mist = 4
 
 // The mist is thickest near the water, so a beat that's made down in it lifts more.
-pub const mist_top = 2600
+pub const mist_top = 3000
 pub const low_scoop = 4
 pub const high_scoop = 2
 
@@ -36,7 +36,7 @@ pub fn Weather.at_dawn(island: Island) -> Weather {
   Weather { total: mist.sum(), mist, clouds: [], landed, wind: island.wind }
 }
 
-pub fn Weather.water_aloft(self) -> Int { @clouds.sum(cloud => cloud.water) }
+pub spec fn Weather.water_aloft(self) -> Int { @clouds.sum(cloud => cloud.water) }
 
 // A downstroke lifts mist from the strip beneath it into a cloud. Returns how much it lifted.
 pub fn Weather.beat(edit self, place: Place, height: Int) -> Int {
@@ -54,7 +54,7 @@ pub fn Weather.beat(edit self, place: Place, height: Int) -> Int {
   if @mist[strip] < enough_mist { return 0 }
   water = if height <= mist_top { low_scoop } else { high_scoop }
   @mist[strip] -= water
-  cloud.gather(edit @clouds, Cloud { id: @next_id, place, water })
+  cloud.feed(edit @clouds, Cloud { id: @next_id, place, water })
   @next_id += 1
   water
 }

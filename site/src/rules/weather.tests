@@ -23,9 +23,15 @@ test "a beat over dry ground makes no cloud" {
 
 test "a beat in the mist lifts four units, and one above it lifts two" {
   var weather = Weather.at_dawn(sample_island())
-  expect weather.beat(10500, 2600) == 4 and weather.beat(12000, 2601) == 2
+  expect weather.beat(10500, 3000) == 4 and weather.beat(12000, 3001) == 2
   expect weather.mist[10..13] == [10, 14, 12]
   expect weather.clouds.map(cloud => (cloud.place, cloud.water)) == [(11000, 6)]
+}
+
+test "a run of beats along a lake grows one cloud" {
+  var weather = Weather.at_dawn(sample_island())
+  for place in 10500..=18000 by 1500 { _ = weather.beat(place, high) }
+  expect weather.clouds.map(cloud => cloud.water) == [12]
 }
 
 test "a marsh soon has too little mist left to make a cloud" {
@@ -38,7 +44,7 @@ test "a fair cloud never rains" {
   var weather = Weather.at_dawn(sample_island())
   _ = weather.beat(15000, low)
   later = after(5000, weather)
-  expect later.water_aloft() == 4 and later.landed.sum() == 0
+  expect later.clouds.map(cloud => cloud.water) == [4] and later.landed.sum() == 0
 }
 
 test "in still air a storm brews for 18 seconds, and then drops a unit a second" {
@@ -63,11 +69,11 @@ test "the air under a cloud is still, then rises, and sinks once it rains" {
 
 test "two fair clouds that drift together can make a storm" {
   var weather = Weather.at_dawn(sample_island(wind: 36))
-  for (place, height) in [(15000, low), (15000, low), (11000, high)] {
+  for (place, height) in [(16000, low), (16000, low), (10500, high)] {
     _ = weather.beat(place, height)
   }
 
   expect weather.clouds.size == 2 and not weather.has_storm()
-  later = after(300, weather)
+  later = after(900, weather)
   expect later.clouds.map(cloud => cloud.water) == [10] and later.has_storm()
 }

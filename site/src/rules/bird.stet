@@ -1,0 +1,91 @@
+// The bird flies at one speed, so all that the player controls is her height. Beating costs
+// strength, and gliding gives it back.
+import ./cloud { Draft }
+import ./island { Elevation }
+
+pub const speed = 100
+pub const ceiling = 9000
+
+pub const beat_cost = 60
+pub const full_strength = 10 * beat_cost
+pub const all_plumes = 3
+
+// A wingbeat lasts this many ticks. She lifts her wings first, and then brings them down.
+pub const beat_ticks = 15
+pub const downstroke_tick = 3
+
+const downstroke_lift = 230
+const bounce = 300
+
+// After a scrape she has this long to get clear, so that one crag costs only one plume.
+const scramble_ticks = 45
+
+pub type Height = Int where 0 <= it <= ceiling
+
+// The rate of climb that she settles into while she glides.
+table glide_climb(draft: Draft) -> Int {
+  :still => -36
+  :up    => 30
+  :down  => -105
+}
+
+// The strength that a tick of gliding gives back.
+table rest(draft: Draft) -> Int {
+  :still => 3
+  :up    => 6
+  :down  => 0
+}
+
+pub type Bird {
+  pub readonly height: Height,
+  pub readonly climb: Int = 0,
+  pub readonly strength: Int = full_strength,
+  pub readonly plumes: Int = all_plumes,
+  // How many ticks she is into a wingbeat. It's 0 between beats.
+  pub readonly wing: Int = 0,
+  pub readonly scramble: Int = 0,
+}
+  claim 0 <= @strength <= full_strength and 0 <= @plumes <= all_plumes
+  claim 0 <= @wing < beat_ticks
+
+// She leaves the nest with a leap.
+pub fn Bird.leaving(nest: Elevation) -> Bird { Bird { height: nest, climb: bounce } }
+
+pub fn Bird.can_begin_beat(self) -> Bool { @wing == 0 and @strength >= beat_cost }
+pub fn Bird.is_on_downstroke(self) -> Bool { @wing == downstroke_tick }
+
+// Flies for a tick, and ends up over ground of this elevation.
+pub fn Bird.fly(edit self, wants_beat: Bool, draft: Draft, ground: Elevation) {
+  claim @height >= ground
+
+  // A beat begins only when it's asked for, and it's always paid for.
+  claim (@wing == 1) == (wants_beat and old @wing == 0 and old @strength >= beat_cost)
+  claim if @wing == 1 { @strength == old @strength - beat_cost } else { @strength >= old @strength }
+  claim @plumes == old @plumes or (@plumes == old @plumes - 1 and @height == ground)
+
+  @move_wings(wants_beat, draft)
+  @climb += (glide_climb(draft) - @climb) / 7
+  if @is_on_downstroke() { @climb += downstroke_lift }
+  @scramble = max(@scramble - 1, 0)
+  if @height + @climb < ground { @scrape(ground) } else { @height = min(@height + @climb, ceiling) }
+}
+
+// A beat that has begun is always finished, so a tap of the key is one whole beat.
+fn Bird.move_wings(edit self, wants_beat: Bool, draft: Draft) {
+  if @wing > 0 {
+    @wing = (@wing + 1) % beat_ticks
+  } else if wants_beat and @can_begin_beat() {
+    @wing = 1
+    @strength -= beat_cost
+  } else {
+    @strength = min(@strength + rest(draft), full_strength)
+  }
+}
+
+fn Bird.scrape(edit self, ground: Elevation) {
+  @height = ground
+  @climb = bounce
+  if @scramble > 0 { return }
+  @plumes = max(@plumes - 1, 0)
+  @scramble = scramble_ticks
+}

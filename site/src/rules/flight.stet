@@ -1,0 +1,71 @@
+// A flight is one day on an island. Nothing in it is random, so the same presses give the same day.
+import ./bird { Bird }
+import ./island { Island }
+import ./ring { Place }
+import ./weather { Weather }
+
+pub const ticks_per_second = 30
+pub const circuits = 4
+pub const circuit_ticks = ring.length / bird.speed
+pub const dusk = circuits * circuit_ticks
+
+pub type Status = flying | home | grounded
+
+// A downstroke, and the water that it lifted.
+pub data Beat { tick: Int, place: Place, height: Int, water: Int }
+
+pub fn Beat.circuit(self) -> Int { (@tick - 1) / circuit_ticks }
+
+pub type Flight {
+  pub readonly island: Island,
+  pub readonly weather: Weather,
+  pub readonly bird: Bird,
+  pub readonly place: Place,
+  pub readonly ticks: Int = 0,
+  pub readonly status: Status = :flying,
+  pub readonly beats: List<Beat> = [],
+}
+  // Flapping over dry ground never makes a cloud.
+  claim every beat in @beats {
+    beat.water == 0 or not @island.ground_at(beat.place).is_dry()
+  }
+  claim every strip in 0..ring.strip_count {
+    if @island.grounds[strip].is_dry() { @weather.mist[strip] == 0 }
+  }
+  // Every unit that's in a cloud or has landed was lifted by one of her downstrokes.
+  claim @weather.water_aloft() + @weather.landed.sum() == @beats.sum(beat => beat.water)
+  // She is never inside the ground.
+  claim @bird.height >= @island.elevation_at(@place)
+
+pub fn Flight.new(island: Island) -> Flight {
+  bird = Bird.leaving(island.elevation_at(island.nest))
+  Flight { island, weather: Weather.at_dawn(island), bird, place: island.nest }
+}
+
+// The weather goes on when she's no longer flying, until the day is over.
+pub fn Flight.advance(edit self, wants_beat: Bool) {
+  claim if old @status != :flying { @beats == old @beats and @status == old @status }
+
+  if @is_over() { return }
+  @ticks += 1
+  if @status == :flying { @fly(wants_beat) }
+  @weather.advance()
+}
+
+fn Flight.fly(edit self, wants_beat: Bool) {
+  @place = ring.wrap(@place + bird.speed)
+  @bird.fly(wants_beat, @weather.draft_at(@place), @island.elevation_at(@place))
+  if @bird.is_on_downstroke() {
+    water = @weather.beat(@place, @bird.height)
+    @beats.push(Beat { tick: @ticks, place: @place, height: @bird.height, water })
+  }
+
+  // The nest itself is safe to land on, however hard she comes in.
+  if @ticks >= dusk { @status = :home } else if @bird.plumes == 0 { @status = :grounded }
+}
+
+// Storms that are left at dusk rain themselves out overnight. Fair clouds keep their water.
+pub fn Flight.is_over(self) -> Bool { @ticks >= dusk and not @weather.has_storm() }
+
+// Which circuit she's on, counting from 1.
+pub fn Flight.circuit(self) -> Int { min(@ticks / circuit_ticks + 1, circuits) }
