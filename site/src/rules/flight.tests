@@ -1,17 +1,5 @@
 import random
-import ./helpers { sample_island }
-
-fn flown(island: Island, wants_beat: fn(Flight) -> Bool) -> Flight {
-  var flight = Flight(island)
-  while not flight.is_over() { flight.advance(wants_beat(flight)) }
-  flight
-}
-
-// Stays low over the valleys, and climbs in time for the nest.
-fn keeps_clear(flight: Flight) -> Bool {
-  is_near_nest = flight.place > 62000 or flight.place < 2000
-  flight.bird.height < if is_near_nest { 5000 } else { 1800 }
-}
+import ./helpers { flown, keeps_clear, sample_island }
 
 test "if she never beats she is grounded on her first circuit, and no rain falls" {
   flight = flown(sample_island(), _ => false)

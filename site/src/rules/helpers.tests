@@ -1,3 +1,4 @@
+import ./flight { Flight }
 import ./island { Island, Wind, crag, hay, lake, marsh, meadow, orchard }
 
 // The crag is on strips 0 to 3, the lake on 10 to 19, the orchard on 20 to 29, the hay on 30 to 34
@@ -7,4 +8,16 @@ pub fn sample_island(wind: Wind = 12) -> Island {
     crag(4, 4000), meadow(6), lake(10), orchard(10, "Pears", 20), hay(5, "Long Hay"), meadow(15),
     marsh(4), meadow(18),
   ])
+}
+
+pub fn flown(island: Island, wants_beat: fn(Flight) -> Bool) -> Flight {
+  var flight = Flight(island)
+  while not flight.is_over() { flight.advance(wants_beat(flight)) }
+  flight
+}
+
+// Stays low over the valleys, and climbs in time for the nest.
+pub fn keeps_clear(flight: Flight) -> Bool {
+  is_near_nest = flight.place > 62000 or flight.place < 2000
+  flight.bird.height < if is_near_nest { 5000 } else { 1800 }
 }
