@@ -1,0 +1,54 @@
+// Shorthand for the shapes that everything else is drawn with.
+import browser
+import math { tau }
+import ./camera { Point }
+import ./color { Color }
+
+pub type Pen = CanvasRenderingContext2D
+
+pub fn trace_line(pen: Pen, points: [Point]) {
+  pen.begin_path()
+  for point in points { pen.line_to(point.x, point.y) }
+}
+
+pub fn polygon(pen: Pen, points: [Point], fill: Str) {
+  trace_line(pen, points)
+  pen.fill_style = fill
+  pen.fill()
+}
+
+pub fn line(pen: Pen, points: [Point], stroke: Str, width: F64) {
+  trace_line(pen, points)
+  pen.stroke_style = stroke
+  pen.line_width = width
+  pen.stroke()
+}
+
+pub fn oval(pen: Pen, x: F64, y: F64, x_radius: F64, y_radius: F64, fill: Str) {
+  pen.begin_path()
+  pen.ellipse(x, y, x_radius, y_radius, 0, 0, tau)
+  pen.fill_style = fill
+  pen.fill()
+}
+
+pub fn disc(pen: Pen, x: F64, y: F64, radius: F64, fill: Str) {
+  oval(pen, x, y, radius, radius, fill)
+}
+
+// A disc that fades to nothing at its edge.
+pub fn glow(pen: Pen, center: Point, radius: F64, tint: Color, opacity: F64) {
+  fade = pen.create_radial_gradient(center.x, center.y, 0, center.x, center.y, radius)
+  fade.add_color_stop(0, tint.css(opacity: opacity))
+  fade.add_color_stop(1, tint.css(opacity: 0.0))
+  pen.fill_style = fade
+  pen.fill_rect(center.x - radius, center.y - radius, 2.0 * radius, 2.0 * radius)
+}
+
+// Draws with the origin moved to a point, and with everything scaled.
+pub fn stamp(pen: Pen, origin: Point, scale: F64, draw: fn()) {
+  pen.save()
+  pen.translate(origin.x, origin.y)
+  pen.scale(scale, scale)
+  draw()
+  pen.restore()
+}
