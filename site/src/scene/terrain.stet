@@ -99,7 +99,7 @@ fn facet(a: Spot, b: Spot, c: Spot) -> Facet {
   grain = scatter((middle.x * 997.0).to_int_clamped(), b: (middle.y * 991.0).to_int_clamped())
   light = 0.8 * normal.z - 0.5 * normal.x + 0.33 * normal.y
   base = cover(middle, grain)
-  lit = base.mix(hex(0x34406e), 0.62 * (0.8 - light)).mix(hex(0xfff3d0), 1.3 * (light - 0.8))
+  lit = base.mix(hex(0x34406e), 0.45 * (0.8 - light)).mix(hex(0xfff3d0), 1.3 * (light - 0.8))
   Facet { corners: [a, b, c], middle, fill: lit.css() }
 }
 
