@@ -1,34 +1,25 @@
-import browser
-import ./rules/harvest { Harvest }
-import ./rules/levels { Level }
-import ./rules/weather { Weather }
-import ./scene/backdrop
-import ./scene/camera { Camera, Shot }
-import ./scene/scenery { Scenery }
+// A game in which an enormous bird raises storms with her wingbeats, to water an island's orchards.
+import ./game
+import ./stage { Stage }
 
-fn show_island(canvas: HTMLCanvasElement) {
-  pen = canvas.get_context("2d") else return
-  island = Level.pippin.island()
-  scenery = Scenery.of(island)
-  gathered = Harvest(island, Weather.at_dawn(island))
-  shot = Shot { pitch: 0.31, nearness: 0.27, zoom: 430.0, x: 640.0, y: 400.0 }
-  pen.line_cap = :round
+fn is_beat_key(event: KeyEvent) -> Bool { event.key is " " | "ArrowUp" }
+
+fn key_down(event: KeyEvent) {
+  if not is_beat_key(event) { return }
+  event.prevent_default()
+  game.press(event.key)
+}
+
+// A key that's let go in another window is never reported.
+task release_on_leaving {
   loop {
-    seconds = (await Window.next_frame()) / 1000.0
-    camera = Camera(shot, seconds / 4.0, 1280.0, 800.0)
-    backdrop.draw_sky(pen, camera, 0.3)
-    backdrop.draw_sea(pen, camera, 0.3, seconds)
-    scenery.draw_floor(pen, camera, gathered, seconds)
-    scenery.draw_uprights(pen, camera, gathered, seconds)
+    await Window.wait_for(["blur"])
+    game.release_all()
   }
 }
 
 view Page() {
-  <canvas
-    width="1280"
-    height="800"
-    role="img"
-    aria-label="The island"
-    on.mount={await show_island(element)}
-  ></canvas>
+  <main on.keydown={key_down(event)} on.keyup={game.release(event.key)}>
+    <Stage/>
+  </main>
 }

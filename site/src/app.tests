@@ -1,9 +1,27 @@
-import test_tabs { css, open_tab, wait }
+import test_tabs { BrowserTab, css, open_tab, wait }
 
-test "the island is drawn in the sea, under the sky" with test_tabs {
+with test_tabs
+
+// Whether any of her scarlet is in a column of the canvas, between two heights.
+fn is_bird_at(tab: BrowserTab, x: Int, top: Int, bottom: Int) -> Bool {
+  for y in top..bottom by 8 {
+    pixel = tab.color_at(css("canvas"), F64(x), F64(y))
+    if pixel.r > 190 and pixel.g < 100 and pixel.b < 70 { return true }
+  }
+
+  false
+}
+
+test "she waits on the nest, climbs while Space is held, and sinks when it's let go" {
   tab = open_tab("/")
-  wait(100ms)
-  (sky, land) =
-    (tab.color_at(css("canvas"), 900.0, 20.0), tab.color_at(css("canvas"), 280.0, 520.0))
-  expect sky.b > sky.g > sky.r and land.g > land.b
+  tab.resize(1280, 800)
+  tab.set_frame_rate(5)
+  wait(3s)
+  expect is_bird_at(tab, 450, 380, 470) and not is_bird_at(tab, 480, 220, 320)
+  tab.key_down("space")
+  wait(3s)
+  expect is_bird_at(tab, 480, 220, 320)
+  tab.key_up("space")
+  wait(5s)
+  expect is_bird_at(tab, 480, 380, 480) and not is_bird_at(tab, 480, 220, 320)
 }

@@ -30,3 +30,7 @@ pub fn Spot.radius(self) -> F64 { @x.hypot(@y) }
 pub fn scatter(a: Int, b: Int = 0) -> F64 {
   ((F64(a) * 12.9898 + F64(b) * 78.233 + 1.7).sin() * 43758.5453).floor_mod(1.0)
 }
+
+// The share of a gap to close in this many seconds, so that easing looks the same at any frame
+// rate.
+pub fn easing(rate: F64, elapsed: F64) -> F64 { 1.0 - (-rate * elapsed).exp() }

@@ -1,0 +1,82 @@
+// The bird in her place over the island, with the marks that show how high she is.
+import browser
+import ../rules/bird
+import ../rules/flight { Flight }
+import ../rules/outlook
+import ../rules/ring
+import ./camera { Camera }
+import ./color { white }
+import ./paint { Pen }
+import ./plumage
+import ./space
+
+const bird_size = 0.00088
+const glide_ticks = 66
+
+pub type Flyer { pub readonly place: F64, height: F64, wing: F64 = 0.0, tilt: F64 = 0.0 }
+
+pub fn Flyer.new(today: Flight) -> Flyer {
+  Flyer { place: F64(today.place), height: F64(today.bird.height) }
+}
+
+fn is_airborne(today: Flight) -> Bool { today.status == :flying and today.ticks > 0 }
+
+fn ground_under(today: Flight, place: F64) -> F64 {
+  F64(today.island.elevation_at(ring.wrap(place.to_int_clamped())))
+}
+
+// Screens are faster than the rules' ticks, so she's drawn `tick_share` of the way to the next one.
+pub fn Flyer.follow(edit self, today: Flight, tick_share: F64, elapsed: F64) {
+  if not is_airborne(today) {
+    @place = F64(today.place)
+    @height += (ground_under(today, @place) - @height) * space.easing(4.0, elapsed)
+    return
+  }
+
+  climb = F64(today.bird.climb)
+  @place = F64(today.place) + F64(bird.speed) * tick_share
+  height = F64(today.bird.height) + climb * tick_share
+  @height = height.clamp(ground_under(today, @place), F64(bird.ceiling))
+  @wing = if today.bird.wing == 0 { 0.0 } else { F64(today.bird.wing) + tick_share }
+  @tilt += ((climb / 330.0).clamp(-0.4, 0.4) - @tilt) * space.easing(7.0, elapsed)
+}
+
+pub fn Flyer.draw(self, pen: Pen, camera: Camera, today: Flight, seconds: F64) {
+  spot = space.on_ring(@place, height: @height)
+  has_landed = not is_airborne(today) and @height < ground_under(today, @place) + 300.0
+  pose = if has_landed {
+    plumage.standing(seconds, today.bird.plumes)
+  } else {
+    plumage.flying(@wing, @tilt, today.bird.plumes)
+  }
+
+  if is_airborne(today) {
+    @draw_shadow(pen, camera, today)
+    draw_glide_path(pen, camera, today)
+  }
+
+  scale = bird_size * camera.scale_at(spot)
+  paint.stamp(pen, camera.project(spot), scale, () => plumage.draw(pen, pose, seconds))
+}
+
+fn Flyer.draw_shadow(self, pen: Pen, camera: Camera, today: Flight) {
+  below = space.on_ring(@place, height: ground_under(today, @place))
+  (foot, scale) = (camera.project(below), camera.scale_at(below))
+  paint.oval(pen, foot.x, foot.y, 0.06 * scale, 0.015 * scale, "#10203a40")
+  breast = camera.project(space.on_ring(@place, height: @height))
+  paint.line(pen, [foot, breast], white.css(opacity: 0.35), 1.0)
+}
+
+// A dotted line shows where a glide would take her, and turns red if it ends in a scrape.
+fn draw_glide_path(pen: Pen, camera: Camera, today: Flight) {
+  path = outlook.glide_path(today, glide_ticks)
+  ends_badly = path.last()?.is_scrape else false
+  for ahead, waypoint in path {
+    is_dotted = waypoint.place % 400 == 0 and ahead > 8
+    if not (is_dotted or waypoint.is_scrape) { continue }
+    dot = camera.project(space.on_ring(F64(waypoint.place), height: F64(waypoint.height)))
+    radius = if waypoint.is_scrape { 6.0 } else { 2.4 }
+    paint.disc(pen, dot.x, dot.y, radius + 1.2, if ends_badly { "#fff" } else { "#1d2a4d66" })
+    paint.disc(pen, dot.x, dot.y, radius, if ends_badly { "#e0241b" } else { "#fff" })
+  }
+}

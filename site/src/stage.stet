@@ -1,0 +1,56 @@
+// The canvas, and the loop that runs the game and draws it.
+import browser
+import ./game
+import ./scene/paint { Pen }
+import ./scene/scene { Scene }
+
+// After a longer gap between frames than this, the game loses the time and doesn't jump ahead.
+const longest_frame_ms = 250.0
+
+// More pixels than this for each CSS pixel cost time, and can't be seen.
+const finest_pixel_ratio = 2.0
+
+pub view Stage() {
+  <canvas
+    role="img"
+    aria-label="The island"
+    on.mount={await run(element)}
+    on.pointerdown={if event.button == 0 { game.press("pointer {event.id}") }}
+    // With a handler for moves, the canvas hears the release even if that's somewhere else.
+    on.pointermove={}
+    on.pointerup={game.release("pointer {event.id}")}
+    on.pointercancel={game.release("pointer {event.id}")}
+    on.contextmenu.prevent={}
+  ></canvas>
+}
+
+fn run(canvas: HTMLCanvasElement) {
+  pen = canvas.get_context("2d", alpha: false) else return
+  var scene = Scene(game.today, F64(canvas.client_width), F64(canvas.client_height))
+  var last_frame = await Window.next_frame()
+  loop {
+    now = await Window.next_frame()
+    elapsed = min(now - last_frame, longest_frame_ms) / 1000.0
+    last_frame = now
+
+    game.pass_time(elapsed)
+    (width, height) = fit(canvas, pen)
+    scene.follow(game.today, game.tick_share, elapsed)
+    scene.aim(width, height, elapsed)
+    scene.draw(pen, game.today)
+  }
+}
+
+// Gives the canvas a pixel for each of the screen's, and returns its size in CSS pixels.
+fn fit(canvas: HTMLCanvasElement, pen: Pen) -> (F64, F64) {
+  ratio = min(window.device_pixel_ratio, finest_pixel_ratio)
+  (width, height) = (F64(canvas.client_width), F64(canvas.client_height))
+  (columns, rows) = ((width * ratio).to_int_clamped(), (height * ratio).to_int_clamped())
+  if canvas.width != columns or canvas.height != rows {
+    canvas.width = columns
+    canvas.height = rows
+  }
+
+  pen.set_transform(ratio, 0, 0, ratio, 0, 0)
+  (width, height)
+}
