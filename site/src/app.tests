@@ -25,3 +25,24 @@ test "she waits on the nest, climbs while Space is held, and sinks when it's let
   wait(5s)
   expect is_bird_at(tab, 480, 380, 480) and not is_bird_at(tab, 480, 220, 320)
 }
+
+// A new cloud hangs just behind her, where the sky is otherwise a shade of blue or lilac.
+fn is_cloud_behind_her(tab: BrowserTab) -> Bool {
+  pixel = tab.color_at(css("canvas"), 345.0, 160.0)
+  pixel.r > 205 and pixel.b > 215
+}
+
+test "beating over the meadow draws no cloud, and beating over the lake does" {
+  tab = open_tab("/")
+  tab.resize(1280, 800)
+  tab.set_frame_rate(10)
+  wait(1s)
+  tab.key_down("space")
+  wait(2500ms)
+  expect not is_cloud_behind_her(tab)
+  tab.key_up("space")
+  wait(1500ms)
+  tab.key_down("space")
+  wait(1700ms)
+  expect is_cloud_behind_her(tab)
+}

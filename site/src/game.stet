@@ -1,12 +1,16 @@
 // The state of the game, and all the ways in which it changes.
 import ./rules/flight { Flight }
 import ./rules/levels { Level }
+import ./rules/outlook
 
 pub type Phase = perched | flying
 
 pub var level = Level.pippin
 pub var today = Flight(Level.pippin.island())
 pub var phase = Phase.perched
+
+// Only a beat that lifts water can change this, so it isn't worked out again at every tick.
+pub var forecast = outlook.forecast(Flight(Level.pippin.island()))
 
 // How much of the next tick has already gone by.
 pub var tick_share = 0.0
@@ -45,4 +49,5 @@ fn tick() {
   wants_beat = @is_tap_waiting or not @held.is_empty()
   if @today.bird.wing == 0 { @is_tap_waiting = false }
   @today.advance(wants_beat)
+  if @today.fresh_beat() is some(beat) and beat.water > 0 { @forecast = outlook.forecast(@today) }
 }

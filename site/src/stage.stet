@@ -37,7 +37,7 @@ fn run(canvas: HTMLCanvasElement) {
     (width, height) = fit(canvas, pen)
     scene.follow(game.today, game.tick_share, elapsed)
     scene.aim(width, height, elapsed)
-    scene.draw(pen, game.today)
+    scene.draw(pen, game.today, game.forecast)
   }
 }
 

@@ -18,7 +18,7 @@ const downstroke_lift = 230
 const bounce = 300
 
 // After a scrape she has this long to get clear, so that one crag costs only one plume.
-const scramble_ticks = 45
+pub const scramble_ticks = 45
 
 pub type Height = Int where 0 <= it <= ceiling
 

@@ -67,5 +67,11 @@ fn Flight.fly(edit self, wants_beat: Bool) {
 // Storms that are left at dusk rain themselves out overnight. Fair clouds keep their water.
 pub fn Flight.is_over(self) -> Bool { @ticks >= dusk and not @weather.has_storm() }
 
+// The downstroke that she made in the latest tick, if she made one.
+pub fn Flight.fresh_beat(self) -> Beat? {
+  beat = try @beats.last()
+  if beat.tick == @ticks { beat } else { none }
+}
+
 // Which circuit she's on, counting from 1.
 pub fn Flight.circuit(self) -> Int { min(@ticks / circuit_ticks + 1, circuits) }

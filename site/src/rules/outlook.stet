@@ -1,18 +1,19 @@
 // What will happen if she doesn't beat again. The page shows it, so that the player can plan.
 import ./bird
 import ./flight { Flight }
-import ./harvest { Harvest }
 import ./ring { Place }
+import ./weather { Weather }
 
-// The harvest that the clouds already in the sky will bring.
-pub fn forecast(today: Flight) -> Harvest {
+// The weather at the end of the day, once the clouds that are already in the sky have run their
+// course.
+pub fn forecast(today: Flight) -> Weather {
   var weather = today.weather, ticks = today.ticks
   while ticks < flight.dusk or weather.has_storm() {
     weather.advance()
     ticks += 1
   }
 
-  Harvest(today.island, weather)
+  weather
 }
 
 pub data Waypoint { place: Place, height: Int, is_scrape: Bool }

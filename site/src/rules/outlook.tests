@@ -3,7 +3,7 @@ import ./island
 
 type Tick = Int where 0 <= it <= 2880
 
-test "the forecast is the harvest that comes if she never beats again" (
+test "the forecast is the rain that lands if she never beats again" (
   wind: island.Wind,
   last_beat: Tick,
 ) {
@@ -15,7 +15,7 @@ test "the forecast is the harvest that comes if she never beats again" (
 
   promised = forecast(today)
   while not today.is_over() { today.advance(false) }
-  expect promised == Harvest(today.island, today.weather)
+  expect promised.landed == today.weather.landed
 }
 
 test "the glide path ends where she would really scrape" {

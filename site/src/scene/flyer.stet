@@ -3,12 +3,11 @@ import browser
 import ../rules/bird
 import ../rules/flight { Flight }
 import ../rules/outlook
-import ../rules/ring
 import ./camera { Camera }
 import ./color { white }
 import ./paint { Pen }
 import ./plumage
-import ./space
+import ./space { ground_height }
 
 const bird_size = 0.00088
 const glide_ticks = 66
@@ -21,29 +20,25 @@ pub fn Flyer.new(today: Flight) -> Flyer {
 
 fn is_airborne(today: Flight) -> Bool { today.status == :flying and today.ticks > 0 }
 
-fn ground_under(today: Flight, place: F64) -> F64 {
-  F64(today.island.elevation_at(ring.wrap(place.to_int_clamped())))
-}
-
 // Screens are faster than the rules' ticks, so she's drawn `tick_share` of the way to the next one.
 pub fn Flyer.follow(edit self, today: Flight, tick_share: F64, elapsed: F64) {
   if not is_airborne(today) {
     @place = F64(today.place)
-    @height += (ground_under(today, @place) - @height) * space.easing(4.0, elapsed)
+    @height += (ground_height(today.island, @place) - @height) * space.easing(4.0, elapsed)
     return
   }
 
   climb = F64(today.bird.climb)
   @place = F64(today.place) + F64(bird.speed) * tick_share
   height = F64(today.bird.height) + climb * tick_share
-  @height = height.clamp(ground_under(today, @place), F64(bird.ceiling))
+  @height = height.clamp(ground_height(today.island, @place), F64(bird.ceiling))
   @wing = if today.bird.wing == 0 { 0.0 } else { F64(today.bird.wing) + tick_share }
   @tilt += ((climb / 330.0).clamp(-0.4, 0.4) - @tilt) * space.easing(7.0, elapsed)
 }
 
 pub fn Flyer.draw(self, pen: Pen, camera: Camera, today: Flight, seconds: F64) {
   spot = space.on_ring(@place, height: @height)
-  has_landed = not is_airborne(today) and @height < ground_under(today, @place) + 300.0
+  has_landed = not is_airborne(today) and @height < ground_height(today.island, @place) + 300.0
   pose = if has_landed {
     plumage.standing(seconds, today.bird.plumes)
   } else {
@@ -60,7 +55,7 @@ pub fn Flyer.draw(self, pen: Pen, camera: Camera, today: Flight, seconds: F64) {
 }
 
 fn Flyer.draw_shadow(self, pen: Pen, camera: Camera, today: Flight) {
-  below = space.on_ring(@place, height: ground_under(today, @place))
+  below = space.on_ring(@place, height: ground_height(today.island, @place))
   (foot, scale) = (camera.project(below), camera.scale_at(below))
   paint.oval(pen, foot.x, foot.y, 0.06 * scale, 0.015 * scale, "#10203a40")
   breast = camera.project(space.on_ring(@place, height: @height))

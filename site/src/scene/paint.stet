@@ -52,3 +52,31 @@ pub fn stamp(pen: Pen, origin: Point, scale: F64, draw: fn()) {
   draw()
   pen.restore()
 }
+
+// Centered text, with an outline if it has to be read against anything.
+pub fn label(pen: Pen, text: Str, center: Point, size: F64, fill: Str, outline: Str? = none) {
+  pen.font = "700 {size}px system-ui, sans-serif"
+  pen.text_align = :center
+  pen.text_baseline = :middle
+  if outline is some(stroke) {
+    pen.stroke_style = stroke
+    pen.line_width = size / 3.5
+    pen.stroke_text(text, center.x, center.y)
+  }
+
+  pen.fill_style = fill
+  pen.fill_text(text, center.x, center.y)
+}
+
+// One unit of water.
+pub fn drop(pen: Pen, center: Point, radius: F64, fill: Str) {
+  pen.begin_path()
+  pen.move_to(center.x, center.y - 2.0 * radius)
+  pen.arc(center.x, center.y, radius, -tau / 12.0, tau * 7.0 / 12.0)
+  pen.close_path()
+  pen.fill_style = fill
+  pen.fill()
+  pen.stroke_style = "#fff"
+  pen.line_width = radius / 3.0
+  pen.stroke()
+}

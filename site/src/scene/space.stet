@@ -1,5 +1,6 @@
 // The island stands in three dimensions. The ring has a radius of 1, and the valleys are at z = 0.
 import math { tau }
+import ../rules/island { Island }
 import ../rules/ring
 
 // How tall one of the rules' units of height is drawn.
@@ -22,6 +23,10 @@ pub fn on_ring(place: F64, height: F64 = 0.0, radius: F64 = 1.0) -> Spot {
 // The spot at a number of strips from the ring's start, which needn't be whole.
 pub fn on_strip(strips: F64, radius: F64, z: F64 = 0.0) -> Spot {
   polar(angle_of(strips * F64(ring.strip_length)), radius, z: z)
+}
+
+pub fn ground_height(island: Island, place: F64) -> F64 {
+  F64(island.elevation_at(ring.wrap(place.to_int_clamped())))
 }
 
 pub fn Spot.radius(self) -> F64 { @x.hypot(@y) }
