@@ -48,8 +48,7 @@ pub type Bird {
   claim 0 <= @strength <= full_strength and 0 <= @plumes <= all_plumes
   claim 0 <= @wing < beat_ticks
 
-// She leaves the nest with a leap.
-pub fn Bird.leaving(nest: Elevation) -> Bird { Bird { height: nest, climb: bounce } }
+pub fn Bird.leaving(nest: Elevation) -> Bird { Bird { height: nest } }
 
 pub fn Bird.can_begin_beat(self) -> Bool { @wing == 0 and @strength >= beat_cost }
 pub fn Bird.is_on_downstroke(self) -> Bool { @wing == downstroke_tick }

@@ -42,7 +42,7 @@ pub fn Level.island(self) -> Island {
       orchard(11, "Medlar Gap", 22), hay(4, "Last Ley"),
     ])
     :dry_teeth => Island(9, [
-      crag(6, 5000), meadow(6), marsh(7), orchard(6, "First Fig", 24), crag(6, 5400),
+      crag(6, 4400), meadow(6), marsh(7), orchard(6, "First Fig", 20), crag(6, 5400),
       hay(4, "High Ley"), meadow(4), marsh(7), orchard(6, "Olive Cleft", 20), hay(4, "Tooth Mead"),
       crag(6, 5800), village(3), marsh(4), hay(3, "Nest Ley"),
     ])
