@@ -2,6 +2,16 @@
 
 @palette { color: #d63d25; gray: warm }
 
+:root {
+  --font-heading: "Iowan Old Style", "Palatino Linotype", Palatino, Georgia, serif;
+  --glass: #1c2450e0;
+  --gold: #ffc64a;
+}
+
+@keyframes appear {
+  from { opacity: 0 }
+}
+
 main {
   position: fixed;
   inset: 0;

@@ -1,5 +1,6 @@
 // A game in which an enormous bird raises storms with her wingbeats, to water an island's orchards.
 import ./game
+import ./hud { Hud }
 import ./stage { Stage }
 
 fn is_beat_key(event: KeyEvent) -> Bool { event.key is " " | "ArrowUp" }
@@ -19,7 +20,8 @@ task release_on_leaving {
 }
 
 view Page() {
-  <main on.keydown={key_down(event)} on.keyup={game.release(event.key)}>
+  <main class="light" on.keydown={key_down(event)} on.keyup={game.release(event.key)}>
     <Stage/>
+    <Hud/>
   </main>
 }

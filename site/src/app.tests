@@ -1,4 +1,5 @@
-import test_tabs { BrowserTab, css, open_tab, wait }
+import test_tabs { BrowserTab, css, wait }
+import ./player { open_on_the_nest }
 
 with test_tabs
 
@@ -13,10 +14,8 @@ fn is_bird_at(tab: BrowserTab, x: Int, top: Int, bottom: Int) -> Bool {
 }
 
 test "she waits on the nest, climbs while Space is held, and sinks when it's let go" {
-  tab = open_tab("/")
-  tab.resize(1280, 800)
-  tab.set_frame_rate(5)
-  wait(3s)
+  tab = open_on_the_nest()
+  wait(2s)
   expect is_bird_at(tab, 450, 380, 470) and not is_bird_at(tab, 480, 220, 320)
   tab.key_down("space")
   wait(3s)
@@ -28,15 +27,12 @@ test "she waits on the nest, climbs while Space is held, and sinks when it's let
 
 // A new cloud hangs just behind her, where the sky is otherwise a shade of blue or lilac.
 fn is_cloud_behind_her(tab: BrowserTab) -> Bool {
-  pixel = tab.color_at(css("canvas"), 345.0, 160.0)
+  pixel = tab.color_at(css("canvas"), 340.0, 128.0)
   pixel.r > 205 and pixel.b > 215
 }
 
 test "beating over the meadow draws no cloud, and beating over the lake does" {
-  tab = open_tab("/")
-  tab.resize(1280, 800)
-  tab.set_frame_rate(10)
-  wait(1s)
+  tab = open_on_the_nest()
   tab.key_down("space")
   wait(2500ms)
   expect not is_cloud_behind_her(tab)

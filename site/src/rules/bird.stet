@@ -22,7 +22,7 @@ pub const scramble_ticks = 45
 
 pub type Height = Int where 0 <= it <= ceiling
 
-// The rate of climb that she settles into while she glides.
+// The rate of climb that she eases toward while she glides.
 table glide_climb(draft: Draft) -> Int {
   :still => -36
   :up    => 30

@@ -1,7 +1,6 @@
 // A cloud as it's drawn. The rules change a cloud in a single tick, and its billow swells and
 // slides after it.
-import browser
-import math { pi, tau }
+import math { tau }
 import ../rules/cloud { Cloud }
 import ../rules/ring
 import ./camera { Camera, Point }
@@ -100,11 +99,7 @@ pub fn Billow.draw_badge(self, pen: Pen, camera: Camera) {
 
   paint.stamp(pen, camera.project(spot), (camera.scale_at(spot) / 560.0).clamp(0.72, 1.2), () => {
     paint.disc(pen, 0.0, 0.0, 18.0, "#27305c")
-    pen.begin_path()
-    pen.arc(0, 0, 14.5, -pi / 2.0, tau * share - pi / 2.0)
-    pen.stroke_style = rim
-    pen.line_width = 3
-    pen.stroke()
+    paint.dial(pen, Point { x: 0.0, y: 0.0 }, 14.5, share, rim, 3.0)
     paint.label(pen, "{@cloud.water}", Point { x: 0.0, y: 0.5 }, 15.0, "#fff")
   })
 }

@@ -3,7 +3,7 @@ import browser
 import ../rules/bird
 import ../rules/flight { Flight }
 import ../rules/outlook
-import ./camera { Camera }
+import ./camera { Camera, Point }
 import ./color { white }
 import ./paint { Pen }
 import ./plumage
@@ -52,6 +52,17 @@ pub fn Flyer.draw(self, pen: Pen, camera: Camera, today: Flight, seconds: F64) {
 
   scale = bird_size * camera.scale_at(spot)
   paint.stamp(pen, camera.project(spot), scale, () => plumage.draw(pen, pose, seconds))
+  if is_airborne(today) and today.bird.strength < bird.full_strength {
+    paint.stamp(pen, camera.project(spot), scale, () => draw_strength(pen, today.bird.strength))
+  }
+}
+
+// The player's eyes are on the bird, so her strength is shown beside her too.
+fn draw_strength(pen: Pen, strength: Int) {
+  center = Point { x: 128.0, y: -104.0 }
+  paint.disc(pen, center.x, center.y, 24.0, "#1c2450cc")
+  stroke = if strength < 3 * bird.beat_cost { "#ff6a55" } else { "#ffc64a" }
+  paint.dial(pen, center, 15.0, F64(strength) / F64(bird.full_strength), stroke, 8.0)
 }
 
 fn Flyer.draw_shadow(self, pen: Pen, camera: Camera, today: Flight) {

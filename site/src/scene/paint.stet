@@ -35,6 +35,15 @@ pub fn disc(pen: Pen, x: F64, y: F64, radius: F64, fill: Str) {
   oval(pen, x, y, radius, radius, fill)
 }
 
+// A ring that's filled clockwise from the top, by this share.
+pub fn dial(pen: Pen, center: Point, radius: F64, share: F64, stroke: Str, width: F64) {
+  pen.begin_path()
+  pen.arc(center.x, center.y, radius, -tau / 4.0, tau * (share - 0.25))
+  pen.stroke_style = stroke
+  pen.line_width = width
+  pen.stroke()
+}
+
 // A disc that fades to nothing at its edge.
 pub fn glow(pen: Pen, center: Point, radius: F64, tint: Color, opacity: F64) {
   fade = pen.create_radial_gradient(center.x, center.y, 0, center.x, center.y, radius)

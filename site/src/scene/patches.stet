@@ -1,8 +1,9 @@
 // The lakes, marshes and fields, which lie flat on the valley floor. Where the ring crosses one, it
 // covers the same strips as it does in the rules.
+import browser
 import math { tau }
 import ../rules/harvest { Yield }
-import ../rules/island { Ground, Island }
+import ../rules/island { Field, Ground, Island }
 import ../rules/levels
 import ./camera { Camera, Point }
 import ./color { hex, white }
@@ -92,6 +93,15 @@ pub fn draw_field(pen: Pen, camera: Camera, yield: Yield) {
     fill = soil.mix(hex(0), 0.07 * F64(furrow % 2)).css()
     paint.polygon(pen, band(camera, field.from, field.to, inner, inner + 0.065), fill)
   }
+}
+
+// A field's name is shown below it while it's on the near side, to tie it to its gauge.
+pub fn draw_name(pen: Pen, camera: Camera, field: Field) {
+  spot = space.on_strip(F64(field.from + field.to) / 2.0, 1.26)
+  pen.global_alpha = (3.0 * (camera.forwardness(spot) - 0.55)).clamp(0.0, 1.0)
+  size = (camera.scale_at(spot) / 42.0).clamp(11.0, 18.0)
+  paint.label(pen, field.name, camera.project(spot), size, "#fff", outline: "#2f4a35")
+  pen.global_alpha = 1
 }
 
 // The outline of some strips, between two radii.

@@ -10,6 +10,7 @@ import ./billow { Billow }
 import ./camera { Camera, Shot }
 import ./flyer { Flyer }
 import ./paint { Pen }
+import ./patches
 import ./scenery { Scenery }
 import ./space { Spot }
 import ./wake
@@ -34,7 +35,7 @@ pub fn Scene.new(today: Flight, width: F64, height: F64) -> Scene {
 
 fn chase_shot(width: F64, height: F64) -> Shot {
   zoom = min(0.55 * height, 0.68 * width)
-  Shot { pitch: 0.31, nearness: 0.27, zoom, x: width / 2.0, y: 0.53 * height }
+  Shot { pitch: 0.31, nearness: 0.27, zoom, x: width / 2.0, y: 0.5 * height }
 }
 
 pub fn Scene.follow(edit self, today: Flight, tick_share: F64, elapsed: F64) {
@@ -61,6 +62,7 @@ pub fn Scene.draw(self, pen: Pen, today: Flight, forecast: Weather) {
   @draw_weather(pen, today, forecast, :far)
   @scenery.draw_uprights(pen, @camera, gathered, @seconds)
   @draw_weather(pen, today, forecast, :near)
+  for field in today.island.fields { patches.draw_name(pen, @camera, field) }
   wake.draw(pen, @camera, today, @tick_share)
   backdrop.tint(pen, @camera, day)
   @flyer.draw(pen, @camera, today, @seconds)

@@ -1,0 +1,126 @@
+.hud {
+  position: absolute;
+  inset: 0;
+  display: flex;
+  flex-direction: column;
+  gap: 0.75rem;
+  padding: clamp(0.5rem, 1.5vw, 1.1rem);
+  color: #fff;
+  /* A press anywhere has to reach the canvas. */
+  pointer-events: none;
+  user-select: none;
+  animation: appear 0.5s;
+}
+
+header {
+  display: flex;
+  align-items: start;
+  justify-content: space-between;
+}
+
+hgroup { text-shadow: 0 1px 6px #16204a99 }
+h1 { font-size: clamp(1.2rem, 2.4vw, 1.8rem); color: inherit }
+hgroup p { margin: 0; color: inherit; font-weight: 600 }
+.wind { display: flex; gap: 0.35em; align-items: center; font-size: 0.9rem; font-weight: 400 }
+
+.prompt {
+  position: absolute;
+  top: 1.1rem;
+  left: 50%;
+  translate: -50%;
+  display: grid;
+  width: max-content;
+  max-width: min(40rem, 100% - 28rem);
+  margin: 0;
+  padding: 0.55rem 1.2rem;
+  border-radius: 1.2rem;
+  background: var(--glass);
+  text-align: center;
+}
+
+.prompt strong { color: var(--gold); font-size: 1.15rem }
+
+footer {
+  display: flex;
+  gap: 0.5rem;
+  justify-content: center;
+  margin-top: auto;
+}
+
+.tile {
+  padding: 0.5rem 0.75rem;
+  border-radius: 0.7rem;
+  background: var(--glass);
+  font-size: 0.85rem;
+  line-height: 1.25;
+}
+
+.condition {
+  display: grid;
+  grid-template-columns: auto auto;
+  gap: 0.3rem 0.7rem;
+  align-items: center;
+}
+
+.pips { display: flex; gap: 3px }
+.strength i { width: 9px; height: 17px; border-radius: 3px; background: #fff3; transform: skewX(-14deg) }
+.strength .lit { background: var(--gold) }
+.plumes span { display: flex; color: #fff3; font-size: 1.15rem }
+.plumes .lit { color: #ff8a70 }
+
+.fields {
+  display: flex;
+  gap: inherit;
+  min-width: 0;
+  margin: 0;
+  padding: 0;
+  list-style: none;
+}
+
+.fields li {
+  --sure: #7ddc7a;
+  --changing: #6fd3ff;
+  display: flex;
+  flex-wrap: wrap;
+  gap: 0.25rem 0;
+  justify-content: space-between;
+  width: 10.5rem;
+  min-width: 0;
+  margin: 0;
+  outline: 2px solid transparent;
+  font-variant-numeric: tabular-nums;
+  white-space: nowrap;
+  transition: outline-color 0.2s;
+}
+
+.fields .hay { --sure: var(--gold); --changing: #ff8a70 }
+.fields .below { outline-color: #fffc }
+.fields strong { display: flex; gap: 0.35em; align-items: center; overflow: hidden }
+.fields strong :global(svg) { flex: none; color: var(--sure) }
+.due { color: var(--changing); font-weight: 700 }
+
+.bar {
+  display: flex;
+  width: 100%;
+  height: 7px;
+  overflow: hidden;
+  border-radius: 4px;
+  background: #fff3;
+}
+
+.bar i { transition: width 0.3s }
+.sure { background: var(--sure) }
+.changing { background: repeating-linear-gradient(120deg, var(--changing) 0 4px, #0000 4px 7px) }
+
+@media (width < 60rem) {
+  .tile { padding: 0.35rem 0.5rem; font-size: 0.72rem }
+  .prompt { font-size: 0.85rem }
+}
+
+@media (width < 46rem) {
+  .prompt { position: static; translate: none; align-self: center; max-width: 100% }
+  footer { flex-direction: column; gap: 0.35rem }
+  .condition { display: flex; justify-content: center }
+  .fields { flex-wrap: wrap; justify-content: center }
+  .fields li { width: calc((100% - 0.7rem) / 3) }
+}

@@ -1,0 +1,105 @@
+// The gauges that are shown over the island during a flight.
+import icons { Icon }
+import ./game
+import ./rules/bird
+import ./rules/coach
+import ./rules/flight
+import ./rules/harvest { Harvest, Yield }
+import ./rules/island { Crop, Wind }
+import ./rules/levels
+import ./rules/ring
+
+pub view Hud() {
+  <div class="hud">
+    <header>
+      <hgroup>
+        <h1>{game.level.title}</h1>
+        <p class="circuit">"Circuit {game.today.circuit()} of {flight.circuits}"</p>
+        <p class="wind"><Icon name={icons.wind}/>{wind_words(game.today.island.wind)}</p>
+      </hgroup>
+    </header>
+    <Prompt/>
+    <footer>
+      <Condition/>
+      <Fields/>
+    </footer>
+  </div>
+}
+
+fn wind_words(wind: Wind) -> Text {
+  strength = if wind.abs() >= 25 { "Gale" } else { "Breeze" }
+  "{strength} {if wind < 0 { "against" } else { "behind" }} her"
+}
+
+view Prompt() {
+  if game.phase == :perched {
+    <div class="prompt">
+      <strong>"Press Space or tap to take off"</strong>
+      <span>{levels.advice(game.level)}</span>
+    </div>
+  } else if game.level == :pippin and coach.hint(game.today) is some(hint) {
+    <p class="prompt">{hint.words}</p>
+  }
+}
+
+view Condition() {
+  live beats = game.today.bird.strength / bird.beat_cost
+  live plumes = game.today.bird.plumes
+
+  <div class="tile condition">
+    <span>"Strength"</span>
+    <div
+      class="pips strength"
+      role="img"
+      aria-label="Strength for {@beats.with_noun("beat", "beats")}"
+    >
+      for beat in 0..bird.full_strength / bird.beat_cost { <i class.lit={beat < @beats}></i> }
+    </div>
+    <span>"Plumes"</span>
+    <div class="pips plumes" role="img" aria-label="{@plumes.with_noun("plume", "plumes")} left">
+      for plume in 0..bird.all_plumes {
+        <span class.lit={plume < @plumes}><Icon name={icons.feather}/></span>
+      }
+    </div>
+  </div>
+}
+
+view Fields() {
+  live so_far = Harvest(game.today.island, game.today.weather)
+  live expected = Harvest(game.today.island, game.forecast)
+  live below = game.today.island.field_at(ring.strip_at(game.today.place))?.name
+
+  <ul class="fields" aria-label="Fields">
+    for at, now in @so_far.yields key now.field.name {
+      <FieldTile now={now} later={@expected.yields[at]} is_below={@below == now.field.name}/>
+    }
+  </ul>
+}
+
+// The bar is solid up to the loads that are sure, and striped where the forecast will change them.
+view FieldTile(now: Yield, later: Yield, is_below: Bool) {
+  most = harvest.most_loads(now.field.crop)
+  due = later.rain - now.rain
+
+  <li class="tile" class.hay={now.field.crop == :hay} class.below={is_below}>
+    <strong><CropIcon crop={now.field.crop}/>{now.field.name}</strong>
+    <div class="bar">
+      <i class="sure" style.width="{100 * min(now.loads, later.loads) / most}%"></i>
+      <i class="changing" style.width="{100 * (later.loads - now.loads).abs() / most}%"></i>
+    </div>
+    <span class="state">{state_words(now)}</span>
+    if due > 0 { <span class="due">"{due} due"</span> }
+  </li>
+}
+
+fn state_words(yield: Yield) -> Text {
+  match yield.field.crop {
+    :fruit(thirst) => "{yield.loads} of {thirst}"
+    :hay if yield.rain == 0 => "Keep dry"
+    :hay => "{harvest.hay_loads - yield.loads} spoiled"
+  }
+}
+
+pub view CropIcon(crop: Crop) {
+  <Icon name={if crop == :hay { icons.wheat } else { icons.apple }}/>
+}

@@ -1,0 +1,43 @@
+import test_tabs { css, wait }
+import ./player { hold, open_on_the_nest, raise_a_storm, strength }
+
+with test_tabs
+
+test "on the nest, the gauges show the island as it is at dawn" {
+  tab = open_on_the_nest()
+  expect tab.texts(css("hgroup > *")) == ["Pippin Isle", "Circuit 1 of 4", "Breeze behind her"]
+  expect tab.texts(css(".fields strong")) == ["Pippin Vale", "Plum Hollow", "Home Mead"]
+  expect tab.texts(css(".fields .state")) == ["0 of 24", "0 of 20", "Keep dry"]
+  expect strength(tab) == 10 and tab.count(css(".plumes .lit")) == 3
+  expect tab.is_visible("Press Space or tap to take off")
+}
+
+test "each beat costs a mark of strength, and gliding gives them back" {
+  tab = open_on_the_nest()
+  hold(tab, 1800ms)
+  expect strength(tab) == 6 and tab.name_of(css(".strength")) == "Strength for 6 beats"
+  wait(1700ms)
+  expect strength(tab) == 8
+}
+
+test "a storm's rain is due as soon as it's raised, and only on the orchard downwind" {
+  tab = open_on_the_nest()
+  raise_a_storm(tab)
+  expect tab.texts(css(".fields li:nth-child(1) .due")) == ["10 due"]
+  expect tab.count(css(".due")) == 1
+  expect tab.texts(css(".fields .state")) == ["0 of 24", "0 of 20", "Keep dry"]
+  expect tab.is_visible("A storm is brewing. The drops show where it will rain.")
+}
+
+test "touching the ground costs a plume" {
+  tab = open_on_the_nest()
+  tab.press("space")
+  wait(5300ms)
+  expect tab.count(css(".plumes .lit")) == 3
+  wait(600ms)
+  expect tab.count(css(".plumes .lit")) == 2 and tab.name_of(css(".plumes")) == "2 plumes left"
+}
+
+test "the wind is named by its strength and its side" {
+  expect [-14, 30].map(wind => wind_words(wind)) == ["Breeze against her", "Gale behind her"]
+}

@@ -1,0 +1,22 @@
+import ./helpers { sample_island }
+
+// The hints that a player sees, in order, who holds the key in just these ticks.
+fn hints_until(last_tick: Int, hold_from: Int, hold_to: Int) -> List<Hint> {
+  var today = Flight(sample_island()), seen = List<Hint>()
+  while today.ticks < last_tick {
+    today.advance(hold_from <= today.ticks < hold_to)
+    if hint(today) is some(shown) and seen.last() != shown { seen.push(shown) }
+  }
+
+  seen
+}
+
+test "a player is led down to the lake, told to beat, and told of the storm" {
+  expect hints_until(200, 80, 180) == [:mist_ahead, :over_mist, :brewing]
+}
+
+test "a player who only glides is told to climb" { expect hints_until(240, 0, 0).has(:too_low) }
+
+test "a player who never lets go is told why she has stopped beating" {
+  expect hints_until(160, 0, 160).last() == :spent
+}
