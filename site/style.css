@@ -4,6 +4,7 @@
 
 :root {
   --font-heading: "Iowan Old Style", "Palatino Linotype", Palatino, Georgia, serif;
+  --background: #fdf8ec;
   --glass: #1c2450e0;
   --gold: #ffc64a;
 }
@@ -15,12 +16,20 @@
 main {
   position: fixed;
   inset: 0;
+  display: grid;
+  grid-template: minmax(0, 1fr) / minmax(0, 1fr);
   overflow: hidden;
   background: #17607f;
 }
 
+/* The report stands beside the map, or under it on a tall screen. */
+main:has(.report) { grid-template-columns: minmax(0, 1fr) min(26rem, 50%) }
+
+@media (aspect-ratio < 1) {
+  main:has(.report) { grid-template: min(100vw, 50%) minmax(0, 1fr) / minmax(0, 1fr) }
+}
+
 canvas {
-  position: absolute;
   width: 100%;
   height: 100%;
   touch-action: none;

@@ -5,7 +5,7 @@ import ./rules/bird
 import ./rules/coach
 import ./rules/flight
 import ./rules/harvest { Harvest, Yield }
-import ./rules/island { Crop, Wind }
+import ./rules/island { Wind }
 import ./rules/levels
 import ./rules/ring
 
@@ -37,6 +37,13 @@ view Prompt() {
       <strong>"Press Space or tap to take off"</strong>
       <span>{levels.advice(game.level)}</span>
     </div>
+  } else if game.phase == :evening {
+    <p class="prompt">
+      <strong>
+        if game.today.status == :home { "Home!" } else { "She's down." }
+      </strong>
+      if game.today.weather.has_storm() { "The last storms rain themselves out." }
+    </p>
   } else if game.level == :pippin and coach.hint(game.today) is some(hint) {
     <p class="prompt">{hint.words}</p>
   }
@@ -82,7 +89,7 @@ view FieldTile(now: Yield, later: Yield, is_below: Bool) {
   due = later.rain - now.rain
 
   <li class="tile" class.hay={now.field.crop == :hay} class.below={is_below}>
-    <strong><CropIcon crop={now.field.crop}/>{now.field.name}</strong>
+    <strong><CropIcon is_hay={now.field.crop == :hay}/>{now.field.name}</strong>
     <div class="bar">
       <i class="sure" style.width="{100 * min(now.loads, later.loads) / most}%"></i>
       <i class="changing" style.width="{100 * (later.loads - now.loads).abs() / most}%"></i>
@@ -100,6 +107,6 @@ fn state_words(yield: Yield) -> Text {
   }
 }
 
-pub view CropIcon(crop: Crop) {
-  <Icon name={if crop == :hay { icons.wheat } else { icons.apple }}/>
+pub view CropIcon(is_hay: Bool) {
+  <Icon name={if is_hay { icons.wheat } else { icons.apple }}/>
 }

@@ -1,6 +1,7 @@
 // The canvas, and the loop that runs the game and draws it.
 import browser
 import ./game
+import ./scene/framing { Framing }
 import ./scene/paint { Pen }
 import ./scene/scene { Scene }
 
@@ -10,10 +11,16 @@ const longest_frame_ms = 250.0
 // More pixels than this for each CSS pixel cost time, and can't be seen.
 const finest_pixel_ratio = 2.0
 
+live framing: Framing = match game.phase {
+  :perched | :flying => :chase
+  :evening => :wide
+  :harvest => :map
+}
+
 pub view Stage() {
   <canvas
     role="img"
-    aria-label="The island"
+    aria-label={if @framing == :map { "The harvest map" } else { "The island" }}
     on.mount={await run(element)}
     on.pointerdown={if event.button == 0 { game.press("pointer {event.id}") }}
     // With a handler for moves, the canvas hears the release even if that's somewhere else.
@@ -26,7 +33,8 @@ pub view Stage() {
 
 fn run(canvas: HTMLCanvasElement) {
   pen = canvas.get_context("2d", alpha: false) else return
-  var scene = Scene(game.today, F64(canvas.client_width), F64(canvas.client_height))
+  var scene = Scene(game.today, @framing, F64(canvas.client_width), F64(canvas.client_height))
+  var flight_number = game.flight_number
   var last_frame = await Window.next_frame()
   loop {
     now = await Window.next_frame()
@@ -34,9 +42,11 @@ fn run(canvas: HTMLCanvasElement) {
     last_frame = now
 
     game.pass_time(elapsed)
+    if flight_number != game.flight_number { scene.start_over(game.today) }
+    flight_number = game.flight_number
     (width, height) = fit(canvas, pen)
     scene.follow(game.today, game.tick_share, elapsed)
-    scene.aim(width, height, elapsed)
+    scene.aim(game.today, @framing, width, height, elapsed)
     scene.draw(pen, game.today, game.forecast)
   }
 }

@@ -21,6 +21,8 @@ pub type Flight {
   pub readonly weather: Weather,
   pub readonly bird: Bird,
   pub readonly place: Place,
+  // How far she has flown. The ticks go on after she lands, and this doesn't.
+  pub readonly distance: Int = 0,
   pub readonly ticks: Int = 0,
   pub readonly status: Status = :flying,
   pub readonly beats: List<Beat> = [],
@@ -54,6 +56,7 @@ pub fn Flight.advance(edit self, wants_beat: Bool) {
 
 fn Flight.fly(edit self, wants_beat: Bool) {
   @place = ring.wrap(@place + bird.speed)
+  @distance += bird.speed
   @bird.fly(wants_beat, @weather.draft_at(@place), @island.elevation_at(@place))
   if @bird.is_on_downstroke() {
     water = @weather.beat(@place, @bird.height)
@@ -73,5 +76,5 @@ pub fn Flight.fresh_beat(self) -> Beat? {
   if beat.tick == @ticks { beat } else { none }
 }
 
-// Which circuit she's on, counting from 1.
-pub fn Flight.circuit(self) -> Int { min(@ticks / circuit_ticks + 1, circuits) }
+// Which circuit she's on, or came down on, counting from 1.
+pub fn Flight.circuit(self) -> Int { max(@distance.ceil_div(ring.length), 1) }

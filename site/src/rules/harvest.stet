@@ -59,7 +59,6 @@ pub fn Harvest.new(island: Island, weather: Weather) -> Harvest {
 
 pub fn Harvest.loads(self) -> Int { @yields.sum(each => each.loads) }
 pub fn Harvest.most_loads(self) -> Int { @yields.sum(each => most_loads(each.field.crop)) }
-pub fn Harvest.rain(self) -> Int { @yields.sum(each => each.rain) }
 
 // The fewest loads that make a good harvest.
 pub fn Harvest.good_loads(self) -> Int { (@most_loads() * good_percent).ceil_div(100) }

@@ -23,7 +23,7 @@ fn is_airborne(today: Flight) -> Bool { today.status == :flying and today.ticks 
 // Screens are faster than the rules' ticks, so she's drawn `tick_share` of the way to the next one.
 pub fn Flyer.follow(edit self, today: Flight, tick_share: F64, elapsed: F64) {
   if not is_airborne(today) {
-    @place = F64(today.place)
+    (@place, @wing, @tilt) = (F64(today.place), 1.5, 0.35)
     @height += (ground_height(today.island, @place) - @height) * space.easing(4.0, elapsed)
     return
   }

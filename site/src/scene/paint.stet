@@ -62,6 +62,14 @@ pub fn stamp(pen: Pen, origin: Point, scale: F64, draw: fn()) {
   pen.restore()
 }
 
+pub fn faded(pen: Pen, opacity: F64, draw: fn()) {
+  if opacity < 0.01 { return }
+  before = pen.global_alpha
+  pen.global_alpha = before * min(opacity, 1.0)
+  draw()
+  pen.global_alpha = before
+}
+
 // Centered text, with an outline if it has to be read against anything.
 pub fn label(pen: Pen, text: Str, center: Point, size: F64, fill: Str, outline: Str? = none) {
   pen.font = "700 {size}px system-ui, sans-serif"

@@ -1,6 +1,5 @@
 // The lakes, marshes and fields, which lie flat on the valley floor. Where the ring crosses one, it
 // covers the same strips as it does in the rules.
-import browser
 import math { tau }
 import ../rules/harvest { Yield }
 import ../rules/island { Field, Ground, Island }
@@ -98,10 +97,10 @@ pub fn draw_field(pen: Pen, camera: Camera, yield: Yield) {
 // A field's name is shown below it while it's on the near side, to tie it to its gauge.
 pub fn draw_name(pen: Pen, camera: Camera, field: Field) {
   spot = space.on_strip(F64(field.from + field.to) / 2.0, 1.26)
-  pen.global_alpha = (3.0 * (camera.forwardness(spot) - 0.55)).clamp(0.0, 1.0)
   size = (camera.scale_at(spot) / 42.0).clamp(11.0, 18.0)
-  paint.label(pen, field.name, camera.project(spot), size, "#fff", outline: "#2f4a35")
-  pen.global_alpha = 1
+  paint.faded(pen, 3.0 * (camera.forwardness(spot) - 0.55), () => {
+    paint.label(pen, field.name, camera.project(spot), size, "#fff", outline: "#2f4a35")
+  })
 }
 
 // The outline of some strips, between two radii.

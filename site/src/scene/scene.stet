@@ -7,8 +7,10 @@ import ../rules/weather { Weather }
 import ./air
 import ./backdrop
 import ./billow { Billow }
-import ./camera { Camera, Shot }
+import ./camera { Camera }
+import ./chart
 import ./flyer { Flyer }
+import ./framing { Framing }
 import ./paint { Pen }
 import ./patches
 import ./scenery { Scenery }
@@ -25,17 +27,21 @@ pub type Scene {
   billows: List<Billow> = [],
   seconds: F64 = 0.0,
   tick_share: F64 = 0.0,
+  // How far the picture has turned into the map, from 0 to 1.
+  charted: F64 = 0.0,
 }
 
-pub fn Scene.new(today: Flight, width: F64, height: F64) -> Scene {
+pub fn Scene.new(today: Flight, framing: Framing, width: F64, height: F64) -> Scene {
   turn = space.angle_of(F64(today.place) + lead)
-  camera = Camera(chase_shot(width, height), turn, width, height)
+  camera = Camera(framing.shot(width, height), turn, width, height)
   Scene { scenery: Scenery.of(today.island), flyer: Flyer(today), camera }
 }
 
-fn chase_shot(width: F64, height: F64) -> Shot {
-  zoom = min(0.55 * height, 0.68 * width)
-  Shot { pitch: 0.31, nearness: 0.27, zoom, x: width / 2.0, y: 0.5 * height }
+// The camera stays where it was, so that it swoops in to the new flight.
+pub fn Scene.start_over(edit self, today: Flight) {
+  @scenery = Scenery.of(today.island)
+  @flyer = Flyer(today)
+  @billows.clear()
 }
 
 pub fn Scene.follow(edit self, today: Flight, tick_share: F64, elapsed: F64) {
@@ -45,27 +51,45 @@ pub fn Scene.follow(edit self, today: Flight, tick_share: F64, elapsed: F64) {
   @flyer.follow(today, tick_share, elapsed)
 }
 
-pub fn Scene.aim(edit self, width: F64, height: F64, elapsed: F64) {
-  shot = @camera.shot + (chase_shot(width, height) - @camera.shot) * space.easing(2.6, elapsed)
-  swing = (space.angle_of(@flyer.place + lead) - @camera.turn + pi).floor_mod(tau) - pi
+// On the map the nest is at the bottom, wherever she came down.
+pub fn Scene.aim(
+  edit self,
+  today: Flight,
+  framing: Framing,
+  width: F64,
+  height: F64,
+  elapsed: F64,
+) {
+  share = space.easing(2.6, elapsed)
+  @charted += ((if framing == :map { 1.0 } else { 0.0 }) - @charted) * share
+  shot = @camera.shot + (framing.shot(width, height) - @camera.shot) * share
+  facing = if framing == :map { F64(today.island.nest) } else { @flyer.place + lead }
+  swing = (space.angle_of(facing) - @camera.turn + pi).floor_mod(tau) - pi
   @camera = Camera(shot, @camera.turn + swing * space.easing(5.0, elapsed), width, height)
 }
 
 pub fn Scene.draw(self, pen: Pen, today: Flight, forecast: Weather) {
   day = min(F64(today.ticks) / F64(flight.dusk), 1.0)
   gathered = Harvest(today.island, today.weather)
+  in_flight = max(1.0 - 1.5 * @charted, 0.0)
   pen.line_cap = :round
   pen.line_join = :round
+
   backdrop.draw_sky(pen, @camera, day)
   backdrop.draw_sea(pen, @camera, day, @seconds)
+  paint.faded(pen, 1.1 * @charted, () => chart.draw_paper(pen, @camera))
   @scenery.draw_floor(pen, @camera, gathered, @seconds)
-  @draw_weather(pen, today, forecast, :far)
-  @scenery.draw_uprights(pen, @camera, gathered, @seconds)
-  @draw_weather(pen, today, forecast, :near)
-  for field in today.island.fields { patches.draw_name(pen, @camera, field) }
-  wake.draw(pen, @camera, today, @tick_share)
-  backdrop.tint(pen, @camera, day)
-  @flyer.draw(pen, @camera, today, @seconds)
+  paint.faded(pen, in_flight, () => @draw_weather(pen, today, forecast, :far))
+  @scenery.draw_uprights(pen, @camera, gathered, @seconds, in_flight)
+  paint.faded(pen, in_flight, () => {
+    @draw_weather(pen, today, forecast, :near)
+    for field in today.island.fields { patches.draw_name(pen, @camera, field) }
+    wake.draw(pen, @camera, today, @tick_share)
+    backdrop.tint(pen, @camera, day)
+    @flyer.draw(pen, @camera, today, @seconds)
+  })
+
+  paint.faded(pen, 3.0 * @charted - 1.9, () => chart.draw_record(pen, @camera, today))
 }
 
 // The mountain hides the weather on the far side of the ring, and is hidden by that on the near

@@ -30,7 +30,14 @@ pub fn Scenery.draw_floor(self, pen: Pen, camera: Camera, gathered: Harvest, sec
 type Upright = facet(Int) | prop(Int)
 
 // Draws the slopes and props from the back to the front.
-pub fn Scenery.draw_uprights(self, pen: Pen, camera: Camera, gathered: Harvest, seconds: F64) {
+pub fn Scenery.draw_uprights(
+  self,
+  pen: Pen,
+  camera: Camera,
+  gathered: Harvest,
+  seconds: F64,
+  crop_opacity: F64,
+) {
   var queue = List<(F64, Upright)>()
   for at, facet in @terrain.highland { queue.push((camera.forwardness(facet.middle), :facet(at))) }
 
@@ -43,6 +50,9 @@ pub fn Scenery.draw_uprights(self, pen: Pen, camera: Camera, gathered: Harvest, 
   for (_, upright) in queue {
     match upright {
       :facet(at) => @terrain.highland[at].draw(pen, camera)
+      :prop(at) if @props[at].kind is :crop(_, _) => paint.faded(pen, crop_opacity, () => {
+        figures.draw(pen, camera, @props[at], gathered, seconds)
+      })
       :prop(at) => figures.draw(pen, camera, @props[at], gathered, seconds)
     }
   }

@@ -44,16 +44,10 @@ fn draw_vapor(pen: Pen, camera: Camera, beat: Beat, age: F64) {
   }
 
   over_water = camera.project(space.on_ring(F64(beat.place), height: 900.0 * age))
-  pen.global_alpha = min(3.0 * (1.0 - age), 1.0)
-  paint.label(
-    pen,
-    "+{beat.water}",
-    over_water,
-    12.0 + 3.0 * F64(beat.water),
-    "#fff",
-    outline: "#1b6fb5",
-  )
-  pen.global_alpha = 1
+  size = 12.0 + 3.0 * F64(beat.water)
+  paint.faded(pen, 3.0 * (1.0 - age), () => {
+    paint.label(pen, "+{beat.water}", over_water, size, "#fff", outline: "#1b6fb5")
+  })
 }
 
 fn draw_scrape(pen: Pen, camera: Camera, today: Flight) {

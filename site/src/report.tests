@@ -1,0 +1,65 @@
+import test_tabs { BrowserTab, becomes_true, css, role, wait }
+import ./player { open_on_the_nest, raise_a_storm, strength }
+
+with test_tabs
+
+// She raises one storm of 10 with her second to fifth beats, and is then left to come down.
+fn fall_after_one_storm() -> BrowserTab {
+  tab = open_on_the_nest()
+  raise_a_storm(tab)
+  tab.set_frame_rate(4)
+  expect becomes_true(20s, () => tab.is_visible("She's down."))
+  expect becomes_true(10s, () => tab.is_visible("Down on circuit 1"))
+  tab
+}
+
+test "the report counts the rain of a storm that outlived her flight" {
+  set_time_limit(120s)
+  tab = fall_after_one_storm()
+  expect tab.texts(css(".total")) == ["20 of 54 loads harvested"]
+  expect tab.texts(css("tbody td")) == [
+    "Pippin Vale", "10", "10 of 24", "Plum Hollow", "0", "0 of 20", "Home Mead", "0", "10 of 10",
+  ]
+  expect tab.texts(css(".key li"))[..3] == [
+    "4 beats lifted 10 units of water.",
+    "1 beat lifted only her.",
+    "10 fell on orchards, 0 on hay and 0 elsewhere.",
+  ]
+  expect tab.count(css(".earned")) == 0 and tab.is_visible("44 loads or more")
+}
+
+// The map is 864 by 800 pixels here, and the ring's radius is 192.3. The nest, at place 3,000, is
+// at the bottom, and she flies counterclockwise at a degree for each 200.
+fn is_blue_on_map(tab: BrowserTab, place: Int, radius: F64) -> Bool {
+  angle = (F64(place - 3000) / 200.0).to_radians()
+  (x, y) = (432.0 + 192.3 * radius * angle.sin(), 400.0 + 192.3 * radius * angle.cos())
+  pixel = tab.color_at(role(:img, "The harvest map"), x, y)
+  pixel.r < 60 and pixel.b > 190
+}
+
+test "the map marks each beat on its own circuit's track, and the rain on the strips that got it" {
+  set_time_limit(120s)
+  tab = fall_after_one_storm()
+  wait(4s)
+  for place in [13800, 15300, 16800, 18300] {
+    expect is_blue_on_map(tab, place, 1.53) and not is_blue_on_map(tab, place, 1.63)
+  }
+
+  expect not is_blue_on_map(tab, 12300, 1.53) and not is_blue_on_map(tab, 19800, 1.53)
+
+  // Strips 21 to 24 get 3, 3, 3 and 1 units, so each has a drop in the middle of its stack.
+  wet = [20, 21, 22, 23, 24, 25].filter(strip => is_blue_on_map(tab, strip * 1000 + 500, 1.0))
+  expect wet == [21, 22, 23, 24]
+}
+
+test "a late press of Space doesn't leave the report, and flying again starts a fresh day" {
+  set_time_limit(120s)
+  tab = fall_after_one_storm()
+  tab.press("space")
+  expect tab.is_visible("Down on circuit 1")
+  tab.click("Fly again")
+  wait(2s)
+  expect tab.is_visible("Press Space or tap to take off") and tab.count(css(".due")) == 0
+  expect tab.texts(css(".fields .state")) == ["0 of 24", "0 of 20", "Keep dry"]
+  expect strength(tab) == 10 and tab.count(css(".plumes .lit")) == 3
+}

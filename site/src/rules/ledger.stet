@@ -1,0 +1,32 @@
+// Where her effort went, and where the water that she lifted ended up.
+import ./flight { Flight }
+import ./harvest { Harvest }
+
+pub data Ledger {
+  wet_beats: Int,
+  dry_beats: Int,
+  lifted: Int,
+  on_orchards: Int,
+  on_hay: Int,
+  elsewhere: Int,
+  aloft: Int,
+}
+
+pub fn Ledger.of(today: Flight) -> Ledger {
+  claim result.wet_beats + result.dry_beats == today.beats.size
+  claim result.on_orchards + result.on_hay + result.elsewhere + result.aloft == result.lifted
+
+  yields = Harvest(today.island, today.weather).yields
+  on_orchards = yields.sum(each => if each.field.crop == :hay { 0 } else { each.rain })
+  on_hay = yields.sum(each => if each.field.crop == :hay { each.rain } else { 0 })
+  wet_beats = today.beats.count(beat => beat.water > 0)
+  Ledger {
+    wet_beats,
+    dry_beats: today.beats.size - wet_beats,
+    lifted: today.beats.sum(beat => beat.water),
+    on_orchards,
+    on_hay,
+    elsewhere: today.weather.landed.sum() - on_orchards - on_hay,
+    aloft: today.weather.clouds.sum(cloud => cloud.water),
+  }
+}

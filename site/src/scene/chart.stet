@@ -1,0 +1,101 @@
+// The harvest map. It's drawn over the island as seen from above, with a track in the margin for
+// each circuit, a mark on it for each downstroke, and a drop on the land for each unit of rain.
+import browser
+import math { pi }
+import ../rules/flight { Beat, Flight }
+import ../rules/island { Field }
+import ../rules/ring
+import ./camera { Camera, Point }
+import ./paint { Pen }
+import ./patches
+import ./space
+
+// How far the map reaches from the island's center, as a multiple of the ring's radius.
+pub const reach = 2.08
+
+const paper = "#f3e7cb"
+const ink = "#4a3a28"
+const water = "#1468d4"
+const effort = "#d63d25"
+
+const first_track = 1.53
+const track_gap = 0.1
+const rim = 1.92
+const drops_per_column = 9
+
+pub fn draw_paper(pen: Pen, camera: Camera) {
+  pen.fill_style = paper
+  pen.fill_rect(0, 0, camera.width, camera.height)
+}
+
+pub fn draw_record(pen: Pen, camera: Camera, today: Flight) {
+  for field in today.island.fields { draw_sector(pen, camera, field) }
+  for circuit in 0..flight.circuits { draw_track(pen, camera, today, circuit) }
+  for beat in today.beats { draw_beat(pen, camera, beat) }
+  for strip, units in today.weather.landed { draw_rain(pen, camera, strip, units) }
+  draw_rim_label(pen, camera, "Nest →", F64(today.island.nest))
+}
+
+fn track_radius(circuit: Int) -> F64 { first_track + track_gap * F64(circuit) }
+
+fn arc(camera: Camera, from: F64, length: F64, radius: F64) -> List<Point> {
+  List.filled_by(97, step => {
+    camera.project(space.on_ring(from + length * F64(step) / 96.0, radius: radius))
+  })
+}
+
+// A field's color runs out through the tracks, so that a beat can be lined up with it.
+fn draw_sector(pen: Pen, camera: Camera, field: Field) {
+  fill = if field.crop == :hay { "#efc23a66" } else { "#6bb05555" }
+  paint.polygon(pen, patches.band(camera, field.from, field.to, first_track - 0.07, rim), fill)
+  middle = F64((field.from + field.to) * ring.strip_length) / 2.0
+  draw_rim_label(pen, camera, field.name, middle)
+}
+
+// A track is drawn as far as she flew it, and ends in a cross if she came down.
+fn draw_track(pen: Pen, camera: Camera, today: Flight, circuit: Int) {
+  (start, radius) = (F64(today.island.nest), track_radius(circuit))
+  paint.line(pen, arc(camera, start, F64(ring.length), radius), "#4a3a281c", 1.0)
+  flown = today.distance - circuit * ring.length
+  if flown <= 0 { return }
+  paint.line(pen, arc(camera, start, F64(min(flown, ring.length)), radius), "#4a3a28aa", 1.2)
+  if today.status == :grounded and flown <= ring.length {
+    end = camera.project(space.on_ring(F64(today.place), radius: radius))
+    for slope in [-1.0, 1.0] {
+      arm = Point { x: 1.0, y: slope } * (0.035 * camera.shot.zoom)
+      paint.line(pen, [end - arm, end + arm], ink, 0.018 * camera.shot.zoom)
+    }
+  }
+}
+
+fn draw_beat(pen: Pen, camera: Camera, beat: Beat) {
+  (place, radius) = (F64(beat.place), track_radius(beat.circuit()))
+  if beat.water == 0 {
+    ends = [-0.026, 0.026].map(side => camera.project(space.on_ring(place, radius: radius + side)))
+    paint.line(pen, ends, effort, 0.016 * camera.shot.zoom)
+    return
+  }
+
+  center = camera.project(space.on_ring(place, radius: radius))
+  paint.disc(pen, center.x, center.y, 0.022 * F64(beat.water).sqrt() * camera.shot.zoom, water)
+}
+
+// Drops are stacked outward along their strip, and squeeze together if there are very many.
+fn draw_rain(pen: Pen, camera: Camera, strip: Int, units: Int) {
+  gap = 0.066 * min(F64(drops_per_column) / F64(max(units, 1)), 1.0)
+  for unit in 0..units {
+    radius = 1.0 + gap * (F64(unit) - F64(units - 1) / 2.0)
+    center = camera.project(space.on_strip(F64(strip) + 0.5, radius))
+    paint.drop(pen, center, 0.019 * camera.shot.zoom, water)
+  }
+}
+
+// Words follow the rim, and are turned over on its upper half so that they can be read.
+fn draw_rim_label(pen: Pen, camera: Camera, words: Str, place: F64) {
+  center = camera.project(space.on_ring(place, radius: rim + 0.06))
+  slant = (camera.turn - space.angle_of(place) + pi / 2.0).floor_mod(pi) - pi / 2.0
+  paint.stamp(pen, center, 1.0, () => {
+    pen.rotate(slant)
+    paint.label(pen, words, Point { x: 0.0, y: 0.0 }, max(0.072 * camera.shot.zoom, 9.0), ink)
+  })
+}
