@@ -4,7 +4,7 @@
 
 :root {
   --font-heading: "Iowan Old Style", "Palatino Linotype", Palatino, Georgia, serif;
-  --background: #fdf8ec;
+  --background: light-dark(#fdf8ec, #1c1713);
   --glass: #1c2450e0;
   --gold: #ffc64a;
 }
@@ -37,3 +37,15 @@ canvas {
   -webkit-user-select: none;
   -webkit-tap-highlight-color: transparent;
 }
+
+dialog { width: min(34rem, 100% - 1.5rem); background: var(--background) }
+
+/* A button that floats over the sky. */
+button.icon, button.glass {
+  border: 0;
+  background: var(--glass);
+  color: #fff;
+}
+
+:is(button.icon, button.glass):hover { background: #33408a }
+:is(button.icon, button.glass):focus-visible { outline: 3px solid #fff; outline-offset: 2px }

@@ -1,28 +1,59 @@
 // A game in which an enormous bird raises storms with her wingbeats, to water an island's orchards.
+import widgets/shortcuts { Command }
+import widgets/tooltips
 import ./game
 import ./hud { Hud }
+import ./pause { PauseDialog }
 import ./report { Report }
 import ./stage { Stage }
 
-fn is_beat_key(event: KeyEvent) -> Bool { event.key is " " | "ArrowUp" }
+type Shortcut = pause | start_over
 
-fn key_down(event: KeyEvent) {
-  if game.phase == :harvest or not is_beat_key(event) { return }
-  event.prevent_default()
-  game.press(event.key)
+const commands = [
+  Command { id: Shortcut.pause, label: "Pause", keys: "p" },
+  Command { id: Shortcut.pause, label: "Pause", keys: "escape" },
+  Command { id: Shortcut.start_over, label: "Start over", keys: "r" },
+]
+
+var listener = shortcuts.Listener()
+
+// During a flight, Space mustn't scroll the page or press a button that has kept the focus.
+fn claim_beat_key(event: KeyEvent) -> Bool {
+  is_hers = game.is_under_way and not game.is_paused and event.key is " " | "ArrowUp"
+  if is_hers { event.prevent_default() }
+  is_hers
 }
 
-// A key that's let go in another window is never reported.
-task release_on_leaving {
+fn key_down(event: KeyEvent) {
+  if claim_beat_key(event) {
+    game.press(event.key)
+  } else if not event.repeat and @listener.press(event, commands) is some(shortcut) {
+    match shortcut {
+      :pause => game.pause()
+      :start_over => game.begin(game.level)
+    }
+  }
+}
+
+fn key_up(event: KeyEvent) {
+  _ = claim_beat_key(event)
+  game.release(event.key)
+}
+
+task pause_on_leaving {
   loop {
-    await Window.wait_for(["blur"])
-    game.release_all()
+    await Window.wait_for(["blur", "visibilitychange"])
+
+    // A key that's let go in another window is never reported, so pausing lets go of them all.
+    if game.phase == :flying { game.pause() }
   }
 }
 
 view Page() {
-  <main class="light" on.keydown={key_down(event)} on.keyup={game.release(event.key)}>
+  <main class="light" on.keydown={key_down(event)} on.keyup={key_up(event)}>
     <Stage/>
     if game.phase == :harvest { <Report/> } else { <Hud/> }
+    if game.is_paused { <PauseDialog/> }
+    <tooltips.Tooltips/>
   </main>
 }

@@ -1,5 +1,5 @@
 import test_tabs { BrowserTab, css, wait }
-import ./player { open_on_the_nest }
+import ./player { hold, open_on_the_nest, strength }
 
 with test_tabs
 
@@ -41,4 +41,82 @@ test "beating over the meadow draws no cloud, and beating over the lake does" {
   tab.key_down("space")
   wait(1700ms)
   expect is_cloud_behind_her(tab)
+}
+
+test "a tap between two frames is one beat, and the mouse beats for as long as it's held" {
+  tab = open_on_the_nest()
+  tab.press("up")
+  wait(600ms)
+  expect strength(tab) == 9
+  tab.point_at(css("canvas"), 600.0, 400.0)
+  tab.pointer_down()
+  wait(1400ms)
+  tab.pointer_up()
+  expect strength(tab) == 6
+  wait(1500ms)
+  expect strength(tab) == 8
+}
+
+test "she beats until the last finger is lifted, and stops if the touch is interrupted" {
+  tab = open_on_the_nest()
+  tab.finger_down(css("canvas"), 500.0, 400.0)
+  tab.finger_down(css("canvas"), 700.0, 400.0, finger: 2)
+  tab.finger_up()
+  wait(1800ms)
+  expect strength(tab) == 6
+  tab.cancel_touch()
+  wait(1700ms)
+  expect strength(tab) == 8
+}
+
+test "nothing moves while she's paused, and a key that was held then isn't stuck afterward" {
+  tab = open_on_the_nest()
+  tab.key_down("space")
+  wait(1800ms)
+  tab.press(each("p", "escape"))
+  wait(2s)
+  expect tab.is_visible("Paused") and strength(tab) == 6
+  tab.click("Fly on")
+  wait(1700ms)
+  expect not tab.is_visible("Paused") and strength(tab) == 8
+}
+
+test "the key that paused her also lets her fly on" {
+  tab = open_on_the_nest()
+  key = each("p", "escape")
+  tab.press(key)
+  expect tab.is_visible("Paused")
+  tab.press(key)
+  expect not tab.is_visible("Paused")
+}
+
+test "leaving the tab pauses her" {
+  tab = open_on_the_nest()
+  hold(tab, 300ms)
+  tab.hide()
+  tab.show()
+  expect tab.is_visible("Paused")
+}
+
+test "after the Pause button has been used, Space beats and doesn't press it again" {
+  tab = open_on_the_nest()
+  tab.click("Pause")
+  tab.click("Fly on")
+  hold(tab, 800ms)
+  expect not tab.is_visible("Paused") and strength(tab) == 8
+}
+
+test "R and Start over each put her back on the nest" {
+  tab = open_on_the_nest()
+  hold(tab, 800ms)
+  expect not tab.is_visible("Press Space or tap to take off")
+  if each(true, false) {
+    tab.press("r")
+  } else {
+    tab.click("Pause")
+    tab.click("Start over")
+  }
+
+  wait(500ms)
+  expect tab.is_visible("Press Space or tap to take off") and strength(tab) == 10
 }

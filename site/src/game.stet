@@ -13,6 +13,10 @@ pub var level = Level.pippin
 pub var today = Flight(Level.pippin.island())
 pub var phase = Phase.perched
 
+pub var is_paused = false
+
+pub live is_under_way = @phase is :perched | :flying | :evening
+
 // This counts the flights that have been begun, so that the picture can tell one from the next.
 pub var flight_number = 0
 
@@ -36,10 +40,18 @@ pub fn begin(chosen: Level) {
   @today = Flight(chosen.island())
   @forecast = @today.weather
   @phase = :perched
+  @is_paused = false
   @flight_number += 1
   (@tick_share, @evening_seconds) = (0.0, 0.0)
   release_all()
 }
+
+pub fn pause() {
+  @is_paused = @is_under_way
+  release_all()
+}
+
+pub fn resume() { @is_paused = false }
 
 pub fn press(control: Str) {
   if @phase == :perched { @phase = :flying }
@@ -50,12 +62,13 @@ pub fn press(control: Str) {
 
 pub fn release(control: Str) { @held.swap_remove(control) }
 
-pub fn release_all() {
+fn release_all() {
   @held = Set<Text>()
   @is_tap_waiting = false
 }
 
 pub fn pass_time(seconds: F64) {
+  if @is_paused { return }
   match @phase {
     :flying => {
       run_ticks(seconds)

@@ -23,6 +23,8 @@ h1 { font-size: clamp(1.2rem, 2.4vw, 1.8rem); color: inherit }
 hgroup p { margin: 0; color: inherit; font-weight: 600 }
 .wind { display: flex; gap: 0.35em; align-items: center; font-size: 0.9rem; font-weight: 400 }
 
+.controls { display: flex; gap: 0.4rem; pointer-events: auto }
+
 .prompt {
   position: absolute;
   top: 1.1rem;

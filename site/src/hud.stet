@@ -17,6 +17,17 @@ pub view Hud() {
         <p class="circuit">"Circuit {game.today.circuit()} of {flight.circuits}"</p>
         <p class="wind"><Icon name={icons.wind}/>{wind_words(game.today.island.wind)}</p>
       </hgroup>
+      <div class="controls">
+        <button
+          class="icon"
+          aria-label="Pause"
+          data-tip="Pause"
+          data-tip-keys="P"
+          on.click={game.pause()}
+        >
+          <Icon name={icons.pause}/>
+        </button>
+      </div>
     </header>
     <Prompt/>
     <footer>

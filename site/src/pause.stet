@@ -1,0 +1,19 @@
+import widgets/dialog
+import ./game
+import ./help
+
+// The dialog keeps its keys from the page, so it has to hear P for itself.
+pub view PauseDialog() {
+  <dialog.Dialog
+    aria-label="Paused"
+    on.close={game.resume()}
+    on.keydown={if event.key is "p" | "P" and not event.repeat { game.resume() }}
+  >
+    <h2>"Paused"</h2>
+    <help.Rules/>
+    <footer>
+      <button on.click={game.begin(game.level)}>"Start over"</button>
+      <button class="primary" autofocus on.click={game.resume()}>"Fly on"</button>
+    </footer>
+  </dialog.Dialog>
+}
