@@ -6,6 +6,7 @@ import ./hud { Hud }
 import ./pause { PauseDialog }
 import ./report { Report }
 import ./stage { Stage }
+import ./title { Title }
 
 type Shortcut = pause | start_over
 
@@ -30,7 +31,7 @@ fn key_down(event: KeyEvent) {
   } else if not event.repeat and @listener.press(event, commands) is some(shortcut) {
     match shortcut {
       :pause => game.pause()
-      :start_over => game.begin(game.level)
+      :start_over => if game.phase != :title { game.begin(game.level) }
     }
   }
 }
@@ -52,7 +53,11 @@ task pause_on_leaving {
 view Page() {
   <main class="light" on.keydown={key_down(event)} on.keyup={key_up(event)}>
     <Stage/>
-    if game.phase == :harvest { <Report/> } else { <Hud/> }
+    match game.phase {
+      :title => <Title/>
+      :perched | :flying | :evening => <Hud/>
+      :harvest => <Report/>
+    }
     if game.is_paused { <PauseDialog/> }
     <tooltips.Tooltips/>
   </main>

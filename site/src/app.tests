@@ -1,5 +1,5 @@
 import test_tabs { BrowserTab, css, wait }
-import ./player { hold, open_on_the_nest, strength }
+import ./player { enlarge, hold, open_on_the_nest, strength }
 
 with test_tabs
 
@@ -14,8 +14,9 @@ fn is_bird_at(tab: BrowserTab, x: Int, top: Int, bottom: Int) -> Bool {
 }
 
 test "she waits on the nest, climbs while Space is held, and sinks when it's let go" {
+  set_time_limit(120s)
   tab = open_on_the_nest()
-  wait(2s)
+  enlarge(tab)
   expect is_bird_at(tab, 450, 380, 470) and not is_bird_at(tab, 480, 220, 320)
   tab.key_down("space")
   wait(3s)
@@ -32,7 +33,9 @@ fn is_cloud_behind_her(tab: BrowserTab) -> Bool {
 }
 
 test "beating over the meadow draws no cloud, and beating over the lake does" {
+  set_time_limit(120s)
   tab = open_on_the_nest()
+  enlarge(tab)
   tab.key_down("space")
   wait(2500ms)
   expect not is_cloud_behind_her(tab)
@@ -48,7 +51,7 @@ test "a tap between two frames is one beat, and the mouse beats for as long as i
   tab.press("up")
   wait(600ms)
   expect strength(tab) == 9
-  tab.point_at(css("canvas"), 600.0, 400.0)
+  tab.point_at(css("canvas"), 300.0, 200.0)
   tab.pointer_down()
   wait(1400ms)
   tab.pointer_up()
@@ -59,8 +62,8 @@ test "a tap between two frames is one beat, and the mouse beats for as long as i
 
 test "she beats until the last finger is lifted, and stops if the touch is interrupted" {
   tab = open_on_the_nest()
-  tab.finger_down(css("canvas"), 500.0, 400.0)
-  tab.finger_down(css("canvas"), 700.0, 400.0, finger: 2)
+  tab.finger_down(css("canvas"), 250.0, 200.0)
+  tab.finger_down(css("canvas"), 350.0, 200.0, finger: 2)
   tab.finger_up()
   wait(1800ms)
   expect strength(tab) == 6

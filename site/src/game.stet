@@ -2,18 +2,25 @@
 import ./rules/flight { Flight }
 import ./rules/levels { Level }
 import ./rules/outlook
+import ./rules/recordings
 
 // After she lands there's a moment to see it, and then the rest of the day is hurried through.
 const landing_seconds = 1.0
 const shortest_evening_seconds = 2.5
 
-pub type Phase = perched | flying | evening | harvest
+// The title's flight is joined at this tick, when there's already a storm to see.
+const title_tick = 745
+
+pub type Phase = title | perched | flying | evening | harvest
 
 pub var level = Level.pippin
-pub var today = Flight(Level.pippin.island())
-pub var phase = Phase.perched
+pub var today = title_flight(Level.pippin)
+pub var phase = Phase.title
 
 pub var is_paused = false
+
+// Whether the island's recorded flight is being played, in place of the player's own.
+pub var is_replay = true
 
 pub live is_under_way = @phase is :perched | :flying | :evening
 
@@ -23,7 +30,7 @@ pub var flight_number = 0
 var evening_seconds = 0.0
 
 // Only a beat that lifts water can change this, so it isn't worked out again at every tick.
-pub var forecast = Flight(Level.pippin.island()).weather
+pub var forecast = outlook.forecast(title_flight(Level.pippin))
 
 // How much of the next tick has already gone by.
 pub var tick_share = 0.0
@@ -35,11 +42,25 @@ var held = Set<Text>()
 // it.
 var is_tap_waiting = false
 
-pub fn begin(chosen: Level) {
-  @level = chosen
-  @today = Flight(chosen.island())
-  @forecast = @today.weather
-  @phase = :perched
+pub fn begin(chosen: Level) { open(chosen, Flight(chosen.island()), :perched) }
+
+pub fn watch() {
+  open(@level, Flight(@level.island()), :flying, is_recorded: true)
+}
+
+pub fn show_title() {
+  open(@level, title_flight(@level), :title, is_recorded: true)
+}
+
+fn title_flight(shown: Level) -> Flight {
+  var recorded = Flight(shown.island())
+  for _ in 0..title_tick { recorded.advance(recordings.wants_beat(shown, recorded)) }
+  recorded
+}
+
+fn open(chosen: Level, opened: Flight, first_phase: Phase, is_recorded: Bool = false) {
+  (@level, @today, @phase, @is_replay) = (chosen, opened, first_phase, is_recorded)
+  @forecast = outlook.forecast(opened)
   @is_paused = false
   @flight_number += 1
   (@tick_share, @evening_seconds) = (0.0, 0.0)
@@ -70,6 +91,12 @@ fn release_all() {
 pub fn pass_time(seconds: F64) {
   if @is_paused { return }
   match @phase {
+    :title => {
+      run_ticks(seconds)
+      if @today.status != :flying {
+        open(@level, Flight(@level.island()), :title, is_recorded: true)
+      }
+    }
     :flying => {
       run_ticks(seconds)
       if @today.status != :flying { @phase = :evening }
@@ -96,7 +123,8 @@ fn run_ticks(seconds: F64) {
 }
 
 fn tick() {
-  wants_beat = @is_tap_waiting or not @held.is_empty()
+  is_pressed = @is_tap_waiting or not @held.is_empty()
+  wants_beat = if @is_replay { recordings.wants_beat(@level, @today) } else { is_pressed }
   if @today.bird.wing == 0 { @is_tap_waiting = false }
   @today.advance(wants_beat)
   if @today.fresh_beat() is some(beat) and beat.water > 0 { @forecast = outlook.forecast(@today) }

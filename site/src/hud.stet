@@ -18,6 +18,9 @@ pub view Hud() {
         <p class="wind"><Icon name={icons.wind}/>{wind_words(game.today.island.wind)}</p>
       </hgroup>
       <div class="controls">
+        if game.is_replay {
+          <button class="glass" on.click={game.begin(game.level)}>"Fly it yourself"</button>
+        }
         <button
           class="icon"
           aria-label="Pause"
@@ -55,6 +58,8 @@ view Prompt() {
       </strong>
       if game.today.weather.has_storm() { "The last storms rain themselves out." }
     </p>
+  } else if game.is_replay {
+    <p class="prompt">"This is a recording of a perfect flight."</p>
   } else if game.level == :pippin and coach.hint(game.today) is some(hint) {
     <p class="prompt">{hint.words}</p>
   }

@@ -12,6 +12,7 @@ pub view PauseDialog() {
     <h2>"Paused"</h2>
     <help.Rules/>
     <footer>
+      <button on.click={game.show_title()}>"Islands"</button>
       <button on.click={game.begin(game.level)}>"Start over"</button>
       <button class="primary" autofocus on.click={game.resume()}>"Fly on"</button>
     </footer>

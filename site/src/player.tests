@@ -1,12 +1,27 @@
 // What the page tests share.
 import test_tabs { BrowserTab, css, open_tab, wait }
 
-pub fn open_on_the_nest(frame_rate: Int = 10) -> BrowserTab {
+// Frames are drawn without a GPU here, so a small window with few of them keeps the tests quick.
+pub fn open_title() -> BrowserTab {
   tab = open_tab("/")
-  tab.resize(1280, 800)
-  tab.set_frame_rate(frame_rate)
-  wait(1s)
+  tab.resize(640, 400)
+  tab.set_frame_rate(10)
   tab
+}
+
+pub fn open_on_the_nest(island: Str = "Pippin Isle") -> BrowserTab {
+  tab = open_title()
+  tab.click(css("nav button", showing: island))
+  wait(200ms)
+  tab
+}
+
+// Gives the window the size at which pixels are read, and lets the camera settle.
+pub fn enlarge(tab: BrowserTab) {
+  tab.resize(1280, 800)
+  tab.set_frame_rate(4)
+  wait(4s)
+  tab.set_frame_rate(10)
 }
 
 pub fn hold(tab: BrowserTab, time: Duration) {

@@ -12,7 +12,9 @@ pub view Report() {
 
   <section class="report" aria-label="Harvest">
     <hgroup>
-      <p>{game.level.title}</p>
+      <p>
+        {game.level.title} if game.is_replay { ", as recorded" }
+      </p>
       // The heading takes the focus, so that a late press of Space doesn't set off a button.
       <h1 tabindex="-1" autofocus>{headline()}</h1>
       <p class="total">
@@ -23,10 +25,29 @@ pub view Report() {
     <Stars gathered={@gathered}/>
     <Yields gathered={@gathered}/>
     <Effort ledger={Ledger.of(game.today)}/>
-    <footer>
-      <button class="primary" on.click={game.begin(game.level)}>"Fly again"</button>
-    </footer>
+    <Choices/>
   </section>
+}
+
+// Moving on is the main choice once she has brought in a good harvest and got home.
+view Choices() {
+  live is_won = not game.is_replay
+    and game.today.status == :home
+    and harvest.stars(game.today).has(:good_harvest)
+
+  <footer>
+    <button
+      class.primary={not @is_won or game.level.next() is none}
+      on.click={game.begin(game.level)}
+    >
+      if game.is_replay { "Fly it yourself" } else { "Fly again" }
+    </button>
+    if game.level.next() is some(next) {
+      <button class.primary={@is_won} on.click={game.begin(next)}>"Next island"</button>
+    }
+    <button on.click={game.watch()}>"Watch a perfect flight"</button>
+    <button on.click={game.show_title()}>"Islands"</button>
+  </footer>
 }
 
 fn headline() -> Text {

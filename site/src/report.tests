@@ -1,5 +1,5 @@
 import test_tabs { BrowserTab, becomes_true, css, role, wait }
-import ./player { open_on_the_nest, raise_a_storm, strength }
+import ./player { enlarge, open_on_the_nest, raise_a_storm, strength }
 
 with test_tabs
 
@@ -40,7 +40,7 @@ fn is_blue_on_map(tab: BrowserTab, place: Int, radius: F64) -> Bool {
 test "the map marks each beat on its own circuit's track, and the rain on the strips that got it" {
   set_time_limit(120s)
   tab = fall_after_one_storm()
-  wait(4s)
+  enlarge(tab)
   for place in [13800, 15300, 16800, 18300] {
     expect is_blue_on_map(tab, place, 1.53) and not is_blue_on_map(tab, place, 1.63)
   }
@@ -62,4 +62,22 @@ test "a late press of Space doesn't leave the report, and flying again starts a 
   expect tab.is_visible("Press Space or tap to take off") and tab.count(css(".due")) == 0
   expect tab.texts(css(".fields .state")) == ["0 of 24", "0 of 20", "Keep dry"]
   expect strength(tab) == 10 and tab.count(css(".plumes .lit")) == 3
+}
+
+// The recording is the same flight that the rules' tests show to be perfect.
+test "a perfect flight can be watched to its harvest, and pressing keys doesn't disturb it" {
+  set_time_limit(300s)
+  tab = fall_after_one_storm()
+  tab.click("Watch a perfect flight")
+  tab.key_down("space")
+  for circuit in 1..=4 {
+    wait(if circuit == 1 { 23s } else { 24s })
+    expect tab.texts(css(".circuit")) == ["Circuit {circuit} of 4"]
+  }
+
+  expect becomes_true(15s, () => tab.is_visible("Home by dusk"))
+  expect tab.texts(css(".total")) == ["54 of 54 loads harvested"] and tab.count(css(".earned")) == 3
+  tab.key_up("space")
+  tab.click("Next island")
+  expect tab.texts(css("h1")) == ["Haymaker's Rest"]
 }

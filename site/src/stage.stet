@@ -13,7 +13,7 @@ const finest_pixel_ratio = 2.0
 
 live framing: Framing = match game.phase {
   :perched | :flying => :chase
-  :evening => :wide
+  :title | :evening => :wide
   :harvest => :map
 }
 
@@ -41,7 +41,9 @@ fn run(canvas: HTMLCanvasElement) {
     elapsed = min(now - last_frame, longest_frame_ms) / 1000.0
     last_frame = now
 
-    game.pass_time(elapsed)
+    // The title's flight is only decoration, so it holds still for anyone who asks for less motion.
+    is_still = game.phase == :title and Window.matches_media("(prefers-reduced-motion: reduce)")
+    if not is_still { game.pass_time(elapsed) }
     if flight_number != game.flight_number { scene.start_over(game.today) }
     flight_number = game.flight_number
     (width, height) = fit(canvas, pen)

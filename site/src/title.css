@@ -1,0 +1,40 @@
+.title {
+  position: absolute;
+  inset: 0;
+  display: flex;
+  flex-direction: column;
+  gap: 0.8rem;
+  align-items: center;
+  padding: clamp(0.6rem, 4vh, 2.5rem) 0.6rem clamp(0.6rem, 2.5vh, 1.5rem);
+  background: linear-gradient(#1c245070, #0000 26%);
+  color: #fff;
+  text-align: center;
+  animation: appear 0.6s;
+}
+
+hgroup { text-shadow: 0 2px 14px #16204ab0 }
+h1 { font-size: clamp(1.9rem, min(5.5vw, 8.5vh), 4.6rem); line-height: 1.05; color: inherit }
+hgroup p { margin: 0.3rem 0 0; color: inherit; font-size: clamp(0.9rem, 2.3vh, 1.2rem) }
+
+.actions { justify-content: center; margin-top: auto }
+.actions button { padding: 0.75rem 1.6rem; border-radius: 2rem; font-size: 1.1rem; font-weight: 600 }
+.actions .primary { box-shadow: 0 4px 18px #16204a80 }
+.actions .primary:focus-visible { outline: 3px solid #fff; outline-offset: 2px }
+
+nav { display: flex; flex-wrap: wrap; gap: 0.5rem; justify-content: center; width: 100% }
+
+nav button {
+  display: grid;
+  gap: 0.15rem;
+  justify-content: stretch;
+  justify-items: center;
+  width: 10rem;
+  padding: 0.55rem 0.2rem;
+  border-radius: 0.7rem;
+}
+
+@media (width < 54rem) or (height < 32rem) {
+  nav { gap: 0.35rem }
+  nav button { width: 7.4rem; padding: 0.35rem 0.1rem; font-size: 0.75rem }
+  .actions button { padding: 0.5rem 1.1rem; font-size: 1rem }
+}

@@ -1,0 +1,37 @@
+import test_tabs { css, wait }
+import ./player { open_on_the_nest, open_title, strength }
+
+with test_tabs
+
+test "Space on the title screen goes to the first island, and doesn't take off" {
+  tab = open_title()
+  tab.press("space")
+  wait(1s)
+  expect tab.texts(css("h1")) == ["Pippin Isle"]
+  expect tab.is_visible("Press Space or tap to take off") and strength(tab) == 10
+}
+
+test "an island's button opens that island, and Islands leads back" {
+  tab = open_on_the_nest(island: "Contrary Isle")
+  expect tab.texts(css("hgroup > *")) == ["Contrary Isle", "Circuit 1 of 4", "Breeze against her"]
+  expect tab.texts(css(".fields .state")) == ["Keep dry", "0 of 28", "Keep dry", "0 of 24"]
+  tab.click("Pause")
+  tab.click("Islands")
+  expect tab.is_visible("Fly Contrary Isle") and not tab.is_visible("Paused")
+}
+
+test "the rules can be read before flying" {
+  tab = open_title()
+  tab.click("How to fly")
+  expect tab.is_visible("A cloud of 10 becomes a storm.")
+  tab.click("Got it")
+  expect not tab.is_visible("A cloud of 10 becomes a storm.")
+}
+
+test "the title and the gauges fit a phone" {
+  tab = open_title()
+  tab.resize(360, 640)
+  expect not tab.overflows_horizontally(css(".title"))
+  tab.click(css("nav button", showing: "Dry Teeth"))
+  expect tab.count(css(".fields li")) == 5 and not tab.overflows_horizontally(css(".hud"))
+}
