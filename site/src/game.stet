@@ -3,6 +3,8 @@ import ./rules/flight { Flight }
 import ./rules/levels { Level }
 import ./rules/outlook
 import ./rules/recordings
+import ./rules/scores { Score }
+import ./saved
 
 // After she lands there's a moment to see it, and then the rest of the day is hurried through.
 const landing_seconds = 1.0
@@ -111,7 +113,9 @@ fn pass_evening(seconds: F64) {
   @evening_seconds += seconds
   haste = if @today.status == :home { 9.0 } else { 27.0 }
   run_ticks(if @evening_seconds < landing_seconds { seconds } else { haste * seconds })
-  if @today.is_over() and @evening_seconds >= shortest_evening_seconds { @phase = :harvest }
+  if not @today.is_over() or @evening_seconds < shortest_evening_seconds { return }
+  @phase = :harvest
+  if not @is_replay { saved.add_score(@level, Score.of(@today)) }
 }
 
 fn run_ticks(seconds: F64) {

@@ -80,4 +80,32 @@ test "a perfect flight can be watched to its harvest, and pressing keys doesn't 
   tab.key_up("space")
   tab.click("Next island")
   expect tab.texts(css("h1")) == ["Haymaker's Rest"]
+
+  // Only the player's own flight was saved, and not the recording's.
+  tab.reload()
+  expect tab.texts(css("nav small")) == ["20 loads"] and tab.count(css("nav .earned")) == 0
+}
+
+test "a player who follows the hints gets home, and the stars are there on the next visit" {
+  set_time_limit(300s)
+  tab = open_on_the_nest()
+  tab.set_frame_rate(5)
+  tab.press("space")
+  var is_holding = false, prompt = ""
+  while not prompt.starts_with("Home!") {
+    wait(400ms)
+    prompt = tab.texts(css(".prompt")).join("")
+    expect not prompt.starts_with("She's down.")
+    should_hold = prompt.starts_with("Beat now!") or prompt.starts_with("Hold to beat")
+    if should_hold and not is_holding { tab.key_down("space") }
+    if is_holding and not should_hold { tab.key_up("space") }
+    is_holding = should_hold
+  }
+
+  expect becomes_true(15s, () => tab.is_visible("Home by dusk"))
+  stars = tab.count(css(".earned"))
+  (loads, _) = tab.texts(css(".total"))[0].cut(' ')
+  expect stars >= 2 and tab.texts(css(".report .primary")) == ["Next island"]
+  tab.reload()
+  expect tab.texts(css("nav small")) == ["{loads} loads"] and tab.count(css("nav .earned")) == stars
 }

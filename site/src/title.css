@@ -33,6 +33,11 @@ nav button {
   border-radius: 0.7rem;
 }
 
+.score { display: flex; gap: 0.5em; align-items: center }
+.score small { color: #fffd; font-weight: 400 }
+.stars, .stars span { display: flex; color: #fff6 }
+.earned :global(svg) { fill: var(--gold); color: var(--gold) }
+
 @media (width < 54rem) or (height < 32rem) {
   nav { gap: 0.35rem }
   nav button { width: 7.4rem; padding: 0.35rem 0.1rem; font-size: 0.75rem }

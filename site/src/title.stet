@@ -1,8 +1,11 @@
 // The first screen. A recorded flight plays behind it.
+import icons { Icon }
 import widgets/dialog
 import ./game
 import ./help
+import ./rules/harvest { Star }
 import ./rules/levels { Level }
+import ./saved
 
 pub view Title() {
   var shows_rules = false
@@ -32,7 +35,18 @@ pub view Title() {
 }
 
 view IslandButton(level: Level) {
+  live best = saved.best_scores.on(level)
+  live stars = @best?.stars else 0
+
   <button class="glass" on.click={game.begin(level)}>
     <strong>{level.title}</strong>
+    <span class="score">
+      <span class="stars" role="img" aria-label={@stars.with_noun("star", "stars")}>
+        for star in 0..Star.all.size {
+          <span class.earned={star < @stars}><Icon name={icons.star}/></span>
+        }
+      </span>
+      if @best is some(best) { <small>{best.loads.with_noun("load", "loads")}</small> }
+    </span>
   </button>
 }

@@ -35,3 +35,14 @@ test "the title and the gauges fit a phone" {
   tab.click(css("nav button", showing: "Dry Teeth"))
   expect tab.count(css(".fields li")) == 5 and not tab.overflows_horizontally(css(".hud"))
 }
+
+test "each island shows its own saved score, and one that makes no sense is ignored" {
+  tab = open_title()
+  tab.store(:local, "scores", `{"best":{"contrary":{"stars":2,"loads":61}}}`)
+  wait(100ms)
+  expect tab.texts(css("nav button:nth-child(3) small")) == ["61 loads"]
+  expect tab.count(css("nav button:nth-child(3) .earned")) == 2 and tab.count(css(".earned")) == 2
+  tab.store(:local, "scores", `{"best":{"contrary":{"stars":9,"loads":61}}}`)
+  tab.reload()
+  expect tab.is_visible("Fly Pippin Isle") and tab.count(css(".earned")) == 0
+}

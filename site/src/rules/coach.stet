@@ -21,9 +21,9 @@ pub fn hint(today: Flight) -> Hint? {
   draft = today.weather.draft_at(today.place)
   has_new_storm = today.weather.clouds.any(cloud => 0 < cloud.storm_age < 100)
   if today.bird.strength < bird.beat_cost { return :spent }
-  if has_new_storm { return :brewing }
-  if is_damp_within(today, 0) { return :over_mist }
+  if is_damp_within(today, 0) and not has_new_storm { return :over_mist }
   if outlook.glide_path(today, scrape_warning_ticks).any(it => it.is_scrape) { return :too_low }
+  if has_new_storm { return :brewing }
   if draft == :down { return :downdraft }
   if draft == :up { return :updraft }
   if is_damp_within(today, mist_warning_strips) { :mist_ahead } else { none }

@@ -1,4 +1,6 @@
+import ./harvest
 import ./helpers { sample_island }
+import ./levels { Level }
 
 // The hints that a player sees, in order, who holds the key in just these ticks.
 fn hints_until(last_tick: Int, hold_from: Int, hold_to: Int) -> List<Hint> {
@@ -19,4 +21,15 @@ test "a player who only glides is told to climb" { expect hints_until(240, 0, 0)
 
 test "a player who never lets go is told why she has stopped beating" {
   expect hints_until(160, 0, 160).last() == :spent
+}
+
+test "a player who only does what the hints say, a little late, gets home with a good harvest" {
+  delay = each(3, 6, 9, 12)
+  var today = Flight(Level.pippin.island()), orders = List.filled(delay, true)
+  while not today.is_over() {
+    orders.push(hint(today) is some(:over_mist | :too_low))
+    today.advance(orders.remove(0))
+  }
+
+  expect harvest.stars(today)[..2] == [:home, :good_harvest]
 }

@@ -19,9 +19,9 @@ pub fn Framing.shot(self, width: F64, height: F64) -> Shot {
     :wide => Shot {
       pitch: 0.31,
       nearness: 0.25,
-      zoom: min(0.42 * height, 0.5 * width),
+      zoom: min(0.41 * height, 0.5 * width),
       x,
-      y: 0.57 * height,
+      y: 0.555 * height,
     }
     :map => Shot {
       pitch: pi / 2.0,

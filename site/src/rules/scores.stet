@@ -1,0 +1,43 @@
+// The best that the player has done on each island.
+import json { Json }
+import ./flight { Flight }
+import ./harvest { Harvest }
+import ./levels { Level }
+
+pub data Score { stars: Int, loads: Int } where 0 <= stars <= 3 and loads >= 0
+pub Score is Json
+
+pub fn Score.of(today: Flight) -> Score {
+  Score { stars: harvest.stars(today).size, loads: Harvest(today.island, today.weather).loads() }
+}
+
+// The keys are the levels' names, so that saved scores outlast a change to the list of islands.
+pub data Scores { best: Map<Text, Score> = Map() }
+pub Scores is Json
+
+pub fn Scores.on(self, level: Level) -> Score? { @best.get(level.name) }
+
+// The most stars and the most loads are kept apart, and may come from different flights.
+pub fn Scores.add(edit self, level: Level, score: Score) {
+  claim @best.get(level.name) is some(kept)
+    and kept.stars >= score.stars
+    and kept.loads >= score.loads
+
+  // No score that was saved is ever lowered.
+  claim every name, before in old @best {
+    @best.get(name) is some(kept) and kept.stars >= before.stars and kept.loads >= before.loads
+  }
+
+  so_far = @on(level) else score
+  @best[level.name] = Score {
+    stars: max(so_far.stars, score.stars),
+    loads: max(so_far.loads, score.loads),
+  }
+}
+
+test "a worse flight leaves the best as it was, and each island has its own" {
+  var scores = Scores {}
+  scores.add(:pippin, Score { stars: 2, loads: 45 })
+  scores.add(:pippin, Score { stars: 1, loads: 50 })
+  expect scores.on(:pippin) == Score { stars: 2, loads: 50 } and scores.on(:haymaker) is none
+}
