@@ -22,7 +22,7 @@ pub fn Scenery.of(island: Island) -> Scenery {
 
 pub fn Scenery.draw_floor(self, pen: Pen, camera: Camera, gathered: Harvest, seconds: F64) {
   backdrop.draw_shallows(pen, camera, @terrain.shore, seconds)
-  for facet in @terrain.lowland { facet.draw(pen, camera) }
+  @terrain.draw_lowland(pen, camera)
   for patch in @patches { patches.draw_wetland(pen, camera, patch, seconds) }
   for yield in gathered.yields { patches.draw_field(pen, camera, yield) }
 }

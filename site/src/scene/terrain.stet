@@ -35,19 +35,39 @@ const contours = [
 
 pub data Facet { corners: List<Spot>, middle: Spot, fill: Text }
 
-// `lowland` can't hide anything, so it's drawn first and needs no sorting.
-pub data Terrain { lowland: List<Facet>, highland: List<Facet>, shore: List<Spot> }
+// Only the highland can hide anything, so only that has to be sorted. The level ground is one
+// shape, `plain`, with every other facet laid over it as a tuft.
+pub data Terrain {
+  shore: List<Spot>,
+  beach: List<Facet>,
+  plain: List<Spot>,
+  tufts: List<Facet>,
+  highland: List<Facet>,
+}
 
 pub fn Terrain.of(island: Island) -> Terrain {
   var circles = contours.map(contour => corners_of(island, contour))
-  circles.push(coast(island, 0.0, 0.0))
-  shore = coast(island, 0.05, sea_level)
-  circles.push(shore)
+  (plain, shore) = (coast(island, 0.0, 0.0), coast(island, 0.05, sea_level))
+  circles.extend([plain, shore])
 
   var facets = List<Facet>()
   for outer in reverse 1..circles.size { facets.append(join(circles[outer - 1], circles[outer])) }
-  lowland = facets.filter(facet => facet.middle.z <= 0.0)
-  Terrain { lowland, highland: facets.filter(facet => facet.middle.z > 0.0), shore }
+  level = facets.filter(facet => facet.middle.z == 0.0)
+  Terrain {
+    shore,
+    beach: facets.filter(facet => facet.middle.z < 0.0),
+    plain,
+    tufts: List.filled_by(level.size / 2, half => level[2 * half + half % 2]),
+    highland: facets.filter(facet => facet.middle.z > 0.0),
+  }
+}
+
+pub fn Terrain.draw_lowland(self, pen: Pen, camera: Camera) {
+  for facet in @beach { facet.draw(pen, camera) }
+  paint.polygon(pen, @plain.map(spot => camera.project(spot)), "#a5be6d")
+  for tuft in @tufts {
+    paint.polygon(pen, tuft.corners.map(spot => camera.project(spot)), tuft.fill)
+  }
 }
 
 fn crag_height(island: Island, corner: Int, corners: Int) -> F64 {
