@@ -5,15 +5,17 @@ import ./game
 import ./hud { Hud }
 import ./pause { PauseDialog }
 import ./report { Report }
+import ./saved
 import ./stage { Stage }
 import ./title { Title }
 
-type Shortcut = pause | start_over
+type Shortcut = pause | start_over | mute
 
 const commands = [
   Command { id: Shortcut.pause, label: "Pause", keys: "p" },
   Command { id: Shortcut.pause, label: "Pause", keys: "escape" },
   Command { id: Shortcut.start_over, label: "Start over", keys: "r" },
+  Command { id: Shortcut.mute, label: "Mute", keys: "m" },
 ]
 
 var listener = shortcuts.Listener()
@@ -31,6 +33,7 @@ fn key_down(event: KeyEvent) {
   } else if not event.repeat and @listener.press(event, commands) is some(shortcut) {
     match shortcut {
       :pause => game.pause()
+      :mute => saved.toggle_sound()
       :start_over => if game.phase != :title { game.begin(game.level) }
     }
   }

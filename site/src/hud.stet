@@ -8,6 +8,7 @@ import ./rules/harvest { Harvest, Yield }
 import ./rules/island { Wind }
 import ./rules/levels
 import ./rules/ring
+import ./saved
 
 pub view Hud() {
   <div class="hud">
@@ -21,6 +22,7 @@ pub view Hud() {
         if game.is_replay {
           <button class="glass" on.click={game.begin(game.level)}>"Fly it yourself"</button>
         }
+        <MuteButton/>
         <button
           class="icon"
           aria-label="Pause"
@@ -38,6 +40,19 @@ pub view Hud() {
       <Fields/>
     </footer>
   </div>
+}
+
+view MuteButton() {
+  <button
+    class="icon"
+    aria-label="Mute"
+    aria-pressed={saved.is_muted}
+    data-tip="Mute"
+    data-tip-keys="M"
+    on.click={saved.toggle_sound()}
+  >
+    <Icon name={if saved.is_muted { icons.volume_x } else { icons.volume_2 }}/>
+  </button>
 }
 
 fn wind_words(wind: Wind) -> Text {

@@ -41,3 +41,13 @@ test "touching the ground costs a plume" {
 test "the wind is named by its strength and its side" {
   expect [-14, 30].map(wind => wind_words(wind)) == ["Breeze against her", "Gale behind her"]
 }
+
+test "muting is remembered, and M turns the sound back on" {
+  tab = open_on_the_nest()
+  tab.click("Mute")
+  tab.reload()
+  tab.click("Fly Pippin Isle")
+  expect tab.attribute("Mute", "aria-pressed") == "true"
+  tab.press("m")
+  expect tab.attribute("Mute", "aria-pressed") == "false"
+}

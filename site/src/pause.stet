@@ -11,6 +11,7 @@ pub view PauseDialog() {
   >
     <h2>"Paused"</h2>
     <help.Rules/>
+    <p class="muted">"In flight, P pauses, R starts over and M mutes."</p>
     <footer>
       <button on.click={game.show_title()}>"Islands"</button>
       <button on.click={game.begin(game.level)}>"Start over"</button>

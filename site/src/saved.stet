@@ -3,8 +3,11 @@ import storage
 import ./rules/levels { Level }
 import ./rules/scores { Score, Scores }
 
-live slot = storage.slot("scores", Scores {})
+live scores_slot = storage.slot("scores", Scores {})
+live muted_slot = storage.slot("muted", false)
 
-pub live best_scores = @slot.value
+pub live best_scores = @scores_slot.value
+pub live is_muted = @muted_slot.value
 
-pub fn add_score(level: Level, score: Score) { @slot.change(it => it.add(level, score)) }
+pub fn add_score(level: Level, score: Score) { @scores_slot.change(it => it.add(level, score)) }
+pub fn toggle_sound() { @muted_slot.set(not @is_muted) }

@@ -1,9 +1,11 @@
 // The canvas, and the loop that runs the game and draws it.
 import browser
 import ./game
+import ./rules/cues { Tally }
 import ./scene/framing { Framing }
 import ./scene/paint { Pen }
 import ./scene/scene { Scene }
+import ./sound
 
 // After a longer gap between frames than this, the game loses the time and doesn't jump ahead.
 const longest_frame_ms = 250.0
@@ -41,9 +43,7 @@ fn run(canvas: HTMLCanvasElement) {
     elapsed = min(now - last_frame, longest_frame_ms) / 1000.0
     last_frame = now
 
-    // The title's flight is only decoration, so it holds still for anyone who asks for less motion.
-    is_still = game.phase == :title and Window.matches_media("(prefers-reduced-motion: reduce)")
-    if not is_still { game.pass_time(elapsed) }
+    play(elapsed)
     if flight_number != game.flight_number { scene.start_over(game.today) }
     flight_number = game.flight_number
     (width, height) = fit(canvas, pen)
@@ -51,6 +51,20 @@ fn run(canvas: HTMLCanvasElement) {
     scene.aim(game.today, @framing, width, height, elapsed)
     scene.draw(pen, game.today, game.forecast)
   }
+}
+
+// The title's flight is only decoration, so it's silent, and it holds still for anyone who has
+// asked for less motion.
+fn play(elapsed: F64) {
+  if game.phase == :title {
+    if not Window.matches_media("(prefers-reduced-motion: reduce)") { game.pass_time(elapsed) }
+    return
+  }
+
+  before = Tally.of(game.today)
+  game.pass_time(elapsed)
+  after = Tally.of(game.today)
+  for cue in after.since(before) { sound.play(cue, after.count(cue)) }
 }
 
 // Gives the canvas a pixel for each of the screen's, and returns its size in CSS pixels.

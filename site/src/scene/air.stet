@@ -43,6 +43,7 @@ pub fn draw_beneath(pen: Pen, camera: Camera, island: Island, billow: Billow, se
     :up => draw_draft(pen, camera, island, billow, 0.3 * seconds, 1.0)
     :down => {
       draw_rain(pen, camera, billow.place, ground, seconds)
+      draw_lightning(pen, camera, billow, seconds)
       draw_draft(pen, camera, island, billow, -0.7 * seconds, -1.0)
     }
   }
@@ -85,6 +86,22 @@ fn draw_rain(pen: Pen, camera: Camera, place: F64, ground: F64, seconds: F64) {
     (x, radius) = (foot.x + half.x * (2.0 * scatter(splash, b: 2) - 1.0), 0.025 * scale * age)
     paint.oval(pen, x, foot.y, radius, 0.35 * radius, white.css(opacity: 0.7 * (1.0 - age)))
   }
+}
+
+// A storm throws a short bolt every few seconds. It's only for show.
+fn draw_lightning(pen: Pen, camera: Camera, billow: Billow, seconds: F64) {
+  turns = seconds / 3.5 + scatter(billow.cloud.id)
+  (strike, age) = (turns.to_int_clamped(), turns.floor_mod(1.0) / 0.09)
+  side = billow.radius * (if strike % 2 == 0 { 0.45 } else { -0.45 })
+  paint.faded(pen, 1.0 - age, () => {
+    bolt = List.filled_by(7, joint => {
+      place = billow.place + side + 700.0 * (scatter(strike, b: joint) - 0.5)
+      camera.project(space.on_ring(place, height: base_height - 650.0 * F64(joint)))
+    })
+
+    paint.glow(pen, bolt[1], 0.22 * camera.scale_at(billow.base()), hex(0xfff6c8), 0.6)
+    paint.line(pen, bolt, "#fffbe0", 3.0)
+  })
 }
 
 // The forecast is drawn as a stack of drops on each strip, one for each unit that's going to land.
