@@ -10,12 +10,12 @@ pub view PauseDialog() {
     on.keydown={if event.key is "p" | "P" and not event.repeat { game.resume() }}
   >
     <h2>"Paused"</h2>
+    <div class="row">
+      <button class="primary" autofocus on.click={game.resume()}>"Fly on"</button>
+      <button on.click={game.begin(game.level)}>"Start over"</button>
+      <button on.click={game.show_title()}>"Islands"</button>
+    </div>
     <help.Rules/>
     <p class="muted">"In flight, P pauses, R starts over and M mutes."</p>
-    <footer>
-      <button on.click={game.show_title()}>"Islands"</button>
-      <button on.click={game.begin(game.level)}>"Start over"</button>
-      <button class="primary" autofocus on.click={game.resume()}>"Fly on"</button>
-    </footer>
   </dialog.Dialog>
 }

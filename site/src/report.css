@@ -32,7 +32,7 @@ li { margin: 0 }
   border: 1px dashed #cdbd9f;
   border-radius: 0.7rem;
   color: #76654e;
-  font-size: 0.8rem;
+  font-size: 0.74rem;
   text-align: center;
 }
 
@@ -64,6 +64,10 @@ footer {
   background: inherit;
   z-index: 2;
 }
+
+footer button:last-child:nth-child(odd) { grid-column: span 2 }
+footer button:not(.primary) { background: #efe3c8 }
+footer button:not(.primary):hover { background: #e6d6b2 }
 
 @media (width < 46rem) or (height < 32rem) {
   .report { gap: 0.7rem; padding: 0.8rem 1rem 0 }

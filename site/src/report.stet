@@ -124,7 +124,7 @@ view Effort(ledger: Ledger) {
     <li>
       <i class="rain"></i>
       "{ledger.on_orchards} fell on orchards, {ledger.on_hay} on hay and {ledger.elsewhere} elsewhere."
-      if ledger.aloft > 0 { " {ledger.aloft} stayed in the sky." }
+      if ledger.aloft > 0 { " Another {ledger.aloft} stayed in the sky." }
     </li>
     <li><i class="track"></i>"Each track is a circuit, with the first inside."</li>
   </ul>

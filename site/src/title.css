@@ -16,6 +16,8 @@ hgroup { text-shadow: 0 2px 14px #16204ab0 }
 h1 { font-size: clamp(1.9rem, min(5.5vw, 8.5vh), 4.6rem); line-height: 1.05; color: inherit }
 hgroup p { margin: 0.3rem 0 0; color: inherit; font-size: clamp(0.9rem, 2.3vh, 1.2rem) }
 
+h2 { outline: none }
+
 .actions { justify-content: center; margin-top: auto }
 .actions button { padding: 0.75rem 1.6rem; border-radius: 2rem; font-size: 1.1rem; font-weight: 600 }
 .actions .primary { box-shadow: 0 4px 18px #16204a80 }

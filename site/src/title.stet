@@ -27,7 +27,7 @@ pub view Title() {
   </div>
   if @shows_rules {
     <dialog.Dialog aria-label="How to fly" on.close={@shows_rules = false}>
-      <h2>"How to fly"</h2>
+      <h2 tabindex="-1" autofocus>"How to fly"</h2>
       <help.Rules/>
       <footer><button class="primary" on.click={@shows_rules = false}>"Got it"</button></footer>
     </dialog.Dialog>

@@ -3,6 +3,7 @@ import ./bird
 import ./flight { Flight }
 import ./outlook
 import ./ring
+import ./weather
 
 pub table Hint | words: Str {
   spent        | "She's spent. Let her glide to get her strength back."
@@ -29,11 +30,11 @@ pub fn hint(today: Flight) -> Hint? {
   if is_damp_within(today, mist_warning_strips) { :mist_ahead } else { none }
 }
 
-// Whether there's damp ground under her, or in the next few strips.
+// Whether there's enough mist to lift under her, or in the next few strips.
 fn is_damp_within(today: Flight, strips: Int) -> Bool {
   for ahead in 0..=strips {
     place = ring.wrap(today.place + ahead * ring.strip_length)
-    if not today.island.ground_at(place).is_dry() { return true }
+    if today.weather.mist[ring.strip_at(place)] >= weather.enough_mist { return true }
   }
 
   false

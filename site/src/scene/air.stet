@@ -51,7 +51,7 @@ pub fn draw_beneath(pen: Pen, camera: Camera, island: Island, billow: Billow, se
 
 // Columns of arrowheads span the cloud, as its draft does. `direction` is 1 for up and -1 for down.
 fn draw_draft(pen: Pen, camera: Camera, island: Island, billow: Billow, flow: F64, direction: F64) {
-  tint = if direction > 0.0 { hex(0xfff0a8) } else { hex(0x2c3468) }
+  (fill, edge) = if direction > 0.0 { ("#fff0a8", "#9a6a1440") } else { ("#b9ccff", "#232a5c") }
   for column in 0..4 {
     place = billow.place + billow.radius * (F64(column) - 1.5) * 0.58
     ground = space.ground_height(island, place)
@@ -61,8 +61,10 @@ fn draw_draft(pen: Pen, camera: Camera, island: Island, billow: Billow, flow: F6
       (tip, size) = (camera.project(spot), 0.017 * camera.scale_at(spot))
       (left, right) =
         (Point { x: -size, y: direction * size }, Point { x: size, y: direction * size })
-      opacity = min(6.0 * share * (1.0 - share), 0.9)
-      paint.line(pen, [tip + left, tip, tip + right], tint.css(opacity: opacity), size / 3.0)
+      paint.faded(pen, 6.0 * share * (1.0 - share), () => {
+        paint.line(pen, [tip + left, tip, tip + right], edge, 0.6 * size)
+        paint.line(pen, [tip + left, tip, tip + right], fill, 0.3 * size)
+      })
     }
   }
 }

@@ -3,11 +3,10 @@
 import browser
 import math { pi }
 import ../rules/flight { Beat, Flight }
-import ../rules/island { Field }
 import ../rules/ring
 import ./camera { Camera, Point }
 import ./paint { Pen }
-import ./patches
+import ./patches { Patch }
 import ./space
 
 // How far the map reaches from the island's center, as a multiple of the ring's radius.
@@ -21,7 +20,7 @@ const effort = "#d63d25"
 const first_track = 1.53
 const track_gap = 0.1
 const rim = 1.92
-const drops_per_column = 9
+const drops_per_column = 6
 
 pub fn draw_paper(pen: Pen, camera: Camera) {
   pen.fill_style = paper
@@ -29,11 +28,15 @@ pub fn draw_paper(pen: Pen, camera: Camera) {
 }
 
 pub fn draw_record(pen: Pen, camera: Camera, today: Flight) {
-  for field in today.island.fields { draw_sector(pen, camera, field) }
+  for patch in patches.all_of(today.island) { draw_sector(pen, camera, patch) }
+  for field in today.island.fields {
+    draw_rim_label(pen, camera, field.name, F64((field.from + field.to) * ring.strip_length) / 2.0)
+  }
+
   for circuit in 0..flight.circuits { draw_track(pen, camera, today, circuit) }
   for beat in today.beats { draw_beat(pen, camera, beat) }
   for strip, units in today.weather.landed { draw_rain(pen, camera, strip, units) }
-  draw_rim_label(pen, camera, "Nest →", F64(today.island.nest))
+  draw_rim_label(pen, camera, "Start →", F64(today.island.nest))
 }
 
 fn track_radius(circuit: Int) -> F64 { first_track + track_gap * F64(circuit) }
@@ -44,12 +47,16 @@ fn arc(camera: Camera, from: F64, length: F64, radius: F64) -> List<Point> {
   })
 }
 
-// A field's color runs out through the tracks, so that a beat can be lined up with it.
-fn draw_sector(pen: Pen, camera: Camera, field: Field) {
-  fill = if field.crop == :hay { "#efc23a66" } else { "#6bb05555" }
-  paint.polygon(pen, patches.band(camera, field.from, field.to, first_track - 0.07, rim), fill)
-  middle = F64((field.from + field.to) * ring.strip_length) / 2.0
-  draw_rim_label(pen, camera, field.name, middle)
+// The color of a field or a wetland runs out through the tracks, so that beats line up with it.
+fn draw_sector(pen: Pen, camera: Camera, patch: Patch) {
+  fill = match patch.ground {
+    :orchard => "#6bb05555"
+    :hay => "#efc23a66"
+    :lake | :marsh => "#5db4e044"
+    :meadow | :crag | :village => return
+  }
+
+  paint.polygon(pen, patches.band(camera, patch.from, patch.to, first_track - 0.07, rim), fill)
 }
 
 // A track is drawn as far as she flew it, and ends in a cross if she came down.
