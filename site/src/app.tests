@@ -1,5 +1,5 @@
 import test_tabs { BrowserTab, css, wait }
-import ./player { enlarge, hold, open_on_the_nest, strength }
+import ./player { enlarge, hold, open_on_the_nest, open_title, strength }
 
 with test_tabs
 
@@ -122,4 +122,12 @@ test "R and Start over each put her back on the nest" {
 
   wait(500ms)
   expect tab.is_visible("Press Space or tap to take off") and strength(tab) == 10
+}
+
+test "clicking and typing at random doesn't break the page" {
+  set_time_limit(120s)
+  tab = open_title()
+  tab.set_frame_rate(2)
+  tab.run_random_steps(40)
+  expect tab.count(css("canvas")) == 1
 }

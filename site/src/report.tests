@@ -1,5 +1,5 @@
 import test_tabs { BrowserTab, becomes_true, css, role, wait }
-import ./player { enlarge, open_on_the_nest, raise_a_storm, strength }
+import ./player { enlarge, hold, open_on_the_nest, raise_a_storm, strength }
 
 with test_tabs
 
@@ -108,4 +108,23 @@ test "a player who follows the hints gets home, and the stars are there on the n
   expect stars >= 2 and tab.texts(css(".report .primary")) == ["Next island"]
   tab.reload()
   expect tab.texts(css("nav small")) == ["{loads} loads"] and tab.count(css("nav .earned")) == stars
+}
+
+// On Haymaker's Rest she makes five beats along the second lake, for 4 + 4 + 2 + 2 + 2. The storm
+// drops two units on the lake's last strip, and the other twelve on Great Mead.
+test "rain on the hay is foretold, and spoils no more stacks than there are" {
+  set_time_limit(120s)
+  tab = open_on_the_nest(island: "Haymaker's Rest")
+  tab.press("space")
+  wait(6s)
+  hold(tab, 1300ms)
+  wait(2700ms)
+  hold(tab, 2300ms)
+  expect tab.texts(css(".fields li:nth-child(3) span")) == ["Keep dry", "12 due"]
+  tab.set_frame_rate(4)
+  expect becomes_true(30s, () => tab.is_visible("10 spoiled"))
+  expect becomes_true(10s, () => tab.is_visible("Down on circuit 1"))
+  expect tab.texts(css("tbody tr:nth-child(3) td")) == ["Great Mead", "12", "0 of 10"]
+  expect tab.texts(css(".total")) == ["10 of 64 loads harvested"]
+  expect tab.is_visible("0 fell on orchards, 12 on hay and 2 elsewhere.")
 }
