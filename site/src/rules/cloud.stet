@@ -74,6 +74,12 @@ pub fn merge(a: Cloud, b: Cloud) -> Cloud {
   }
 }
 
+pub spec fn are_apart(clouds: [Cloud]) -> Bool {
+  every later in 0..clouds.size {
+    every earlier in 0..later { not clouds[earlier].touches(clouds[later]) }
+  }
+}
+
 // What she lifts is drawn into a cloud that's in her wake, so a run of beats grows one cloud.
 pub fn feed(edit clouds: List<Cloud>, puff: Cloud) {
   near = clouds.find_last_where(other => other.gap_to(puff.place) <= wake)
@@ -85,9 +91,12 @@ pub fn feed(edit clouds: List<Cloud>, puff: Cloud) {
 pub fn gather(edit clouds: List<Cloud>, arrival: Cloud) {
   claim clouds.sum(cloud => cloud.water) == old clouds.sum(cloud => cloud.water) + arrival.water
   claim clouds.size <= old clouds.size + 1
+  claim if are_apart(old clouds) { are_apart(clouds) }
 
   var grown = arrival
   while clouds.find_where(other => other.touches(grown)) is some(at) {
+    invariant if are_apart(old clouds) { are_apart(clouds) }
+
     grown = merge(clouds.remove(at), grown)
   }
 

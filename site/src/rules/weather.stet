@@ -24,6 +24,9 @@ pub type Weather {
   claim @mist.size == ring.strip_count and @landed.size == ring.strip_count
   claim every units in @mist { units >= 0 }
   claim every units in @landed { units >= 0 }
+  // Clouds that touch have merged.
+  claim cloud.are_apart(@clouds)
+
   // No water is ever made or lost.
   claim @mist.sum() + @clouds.sum(cloud => cloud.water) + @landed.sum() == @total
 
@@ -77,6 +80,7 @@ pub fn Weather.advance(edit self) {
   var drifted = List<Cloud>()
   for at, each in @clouds {
     invariant @landed.size == ring.strip_count and drifted.size <= at
+    invariant cloud.are_apart(drifted)
     invariant @landed.sum() >= old @landed.sum()
     invariant @landed.sum() + drifted.sum(cloud => cloud.water)
       == old @landed.sum() + @clouds[..at].sum(cloud => cloud.water)
