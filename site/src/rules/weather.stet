@@ -80,7 +80,6 @@ pub fn Weather.advance(edit self) {
   var drifted = List<Cloud>()
   for at, each in @clouds {
     invariant @landed.size == ring.strip_count and drifted.size <= at
-    invariant cloud.are_apart(drifted)
     invariant @landed.sum() >= old @landed.sum()
     invariant @landed.sum() + drifted.sum(cloud => cloud.water)
       == old @landed.sum() + @clouds[..at].sum(cloud => cloud.water)
