@@ -1,5 +1,8 @@
 import test_tabs { BrowserTab, becomes_true, css, role, wait }
 import ./player { enlarge, hold, open_on_the_nest, raise_a_storm, strength }
+import ./rules/helpers { flown }
+import ./rules/levels { Level }
+import ./rules/recordings
 
 with test_tabs
 
@@ -78,6 +81,14 @@ test "a perfect flight can be watched to its harvest, and pressing keys doesn't 
   expect becomes_true(15s, () => tab.is_visible("Home by dusk"))
   expect tab.texts(css(".total")) == ["54 of 54 loads harvested"] and tab.count(css(".earned")) == 3
   tab.key_up("space")
+
+  enlarge(tab)
+  beats = flown(Level.pippin.island(), it => recordings.wants_beat(:pippin, it)).beats
+  for beat in beats {
+    track = 1.53 + 0.1 * F64(beat.tick / 720)
+    expect is_blue_on_map(tab, beat.place, track) == (beat.water > 0)
+  }
+
   tab.click("Next island")
   expect tab.texts(css("h1")) == ["Haymaker's Rest"]
 

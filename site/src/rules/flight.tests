@@ -1,4 +1,5 @@
 import random
+import ./cloud { Draft }
 import ./helpers { flown, keeps_clear, sample_island }
 
 test "if she never beats she is grounded on her first circuit, and no rain falls" {
@@ -24,4 +25,23 @@ test "whatever the player does, the day ends with no storm left" (wind: island.W
   flight = flown(sample_island(wind: wind), it => keeps_clear(it) or rng.chance(0.02))
   expect flight.ticks >= dusk and flight.status != :flying
   expect flight.weather.clouds.all(cloud => cloud.water < 10)
+}
+
+test "on her next circuit, a storm that she raised drags her down and a fair cloud lifts her" {
+  (last_beat, draft) = each((150, Draft.down), (125, Draft.up))
+  var flight = Flight(sample_island(wind: 0)), climbs = List<Int>()
+  while flight.ticks < 900 {
+    is_making_cloud = 95 <= flight.ticks < last_beat
+    is_climbing_back = 230 < flight.ticks < 720 and flight.bird.height < 7000
+    flight.advance(is_making_cloud or is_climbing_back)
+    if flight.weather.draft_at(flight.place) == draft
+        and flight.place < 20000
+        and flight.ticks > 720 {
+      climbs.push(flight.bird.climb)
+    }
+  }
+
+  expect climbs.size > 20
+  settled = climbs[climbs.size - 1]
+  expect if draft == :down { settled < -90 } else { settled > 20 }
 }

@@ -66,10 +66,13 @@ pub fn Harvest.good_loads(self) -> Int { (@most_loads() * good_percent).ceil_div
 pub type Star = home | good_harvest | perfect_harvest
 
 pub fn stars(flight: Flight) -> List<Star> {
-  harvest = Harvest(flight.island, flight.weather)
+  Harvest(flight.island, flight.weather).stars(flight.status == :home)
+}
+
+fn Harvest.stars(self, is_home: Bool) -> List<Star> {
   Star.all.filter(star => match star {
-    :home => flight.status == :home
-    :good_harvest => harvest.loads() >= harvest.good_loads()
-    :perfect_harvest => harvest.loads() == harvest.most_loads()
+    :home => is_home
+    :good_harvest => @loads() >= @good_loads()
+    :perfect_harvest => @loads() == @most_loads()
   })
 }

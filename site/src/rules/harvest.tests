@@ -29,3 +29,12 @@ test "a bird that comes down at once earns no star, although the hay is dry" {
 test "a bird that gets home earns that star whatever the harvest" {
   expect stars(flown(sample_island(wind: 0), it => keeps_clear(it))) == [:home]
 }
+
+test "four fifths of the loads, rounded up, are a good harvest, and only all of them are perfect" {
+  field = Field { name: "Pears", crop: :fruit(24), from: 0, to: 1 }
+  counts = [19, 20, 23, 24].map(rain => {
+    Harvest { yields: [Yield { field, rain, loads: rain }] }.stars(false).size
+  })
+
+  expect counts == [0, 1, 1, 2]
+}
