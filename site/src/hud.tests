@@ -1,4 +1,4 @@
-import test_tabs { css, wait }
+import test_tabs { becomes_true, css, wait }
 import ./player { hold, open_on_the_nest, raise_a_storm, strength }
 
 with test_tabs
@@ -50,4 +50,15 @@ test "muting is remembered, and M turns the sound back on" {
   expect tab.attribute("Mute", "aria-pressed") == "true"
   tab.press("m")
   expect tab.attribute("Mute", "aria-pressed") == "false"
+}
+
+test "as a storm of 10 rains, what's due goes down by as much as what has landed goes up" {
+  set_time_limit(120s)
+  tab = open_on_the_nest()
+  raise_a_storm(tab)
+  tab.set_frame_rate(4)
+  vale = css(".fields li:nth-child(1) span")
+  expect becomes_true(30s, () => tab.texts(vale)[0] != "0 of 24")
+  shown = tab.texts(vale)
+  expect [1, 2, 3, 4, 5, 6, 7].any(landed => shown == ["{landed} of 24", "{10 - landed} due"])
 }

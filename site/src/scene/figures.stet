@@ -16,11 +16,9 @@ pub fn draw(pen: Pen, camera: Camera, prop: Prop, gathered: Harvest, seconds: F6
     :cottage => cottage(pen, prop.variety)
     :windmill => windmill(pen, seconds)
     :nest => nest(pen)
-    :crop(field, rank) => {
-      yield = gathered.yields[field]
-      is_good = rank < yield.loads
-      if yield.field.crop == :hay { haystack(pen, is_good) } else { fruit_tree(pen, is_good) }
-    }
+    :crop(field, _) if gathered.yields[field].field.crop == :hay =>
+      haystack(pen, prop.is_thriving(gathered))
+    :crop(_, _) => fruit_tree(pen, prop.is_thriving(gathered))
   })
 }
 

@@ -1,6 +1,6 @@
 // The things that stand on the island. An orchard has one tree for each unit of rain that it wants,
 // and a hayfield has one stack for each load, so the land itself shows the score.
-import ../rules/harvest
+import ../rules/harvest { Harvest }
 import ../rules/island { Field, Island }
 import ./patches { Patch }
 import ./space { Spot, scatter }
@@ -10,6 +10,11 @@ pub type Kind = pine | reeds | sheep | cottage | windmill | nest | crop(field: I
 
 // `variety` is from 0 to 1, and keeps things of one kind from all looking alike.
 pub data Prop { kind: Kind, spot: Spot, variety: F64 }
+
+// Whether this is a tree that has been watered, or a stack that's still dry.
+pub fn Prop.is_thriving(self, gathered: Harvest) -> Bool {
+  @kind is :crop(field, rank) and rank < gathered.yields[field].loads
+}
 
 pub fn all_of(island: Island, slopes: [Facet]) -> List<Prop> {
   var props = forest(slopes)
