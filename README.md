@@ -50,7 +50,9 @@ These are proved, for any island and any play:
 
 These are only tested:
 
-- How much a beat lifts, how clouds drift, when they rain, and what their drafts do to her.
+- That each downstroke is passed to the weather, and how much it lifts.
+- How clouds drift, how near they have to be to touch, when they rain, and what their drafts do to
+  her. So is the height of the ground. The claims above take those as the code works them out.
 - That the day always ends, that the forecast comes true, and which stars a flight earns.
 - That each island can be won. The tests fly a recorded three-star flight on each, which the page
   can also play back. A search that isn't in this project found those flights, so a change to the
