@@ -32,7 +32,11 @@ pub fn Cloud.draft(self) -> Draft {
   if @age >= settling_ticks { :up } else { :still }
 }
 
-pub fn Cloud.radius(self) -> Int { 1200 + 80 * min(@water, full_grown) }
+pub fn Cloud.radius(self) -> Int {
+  claim 1280 <= result <= 3120
+
+  1200 + 80 * min(@water, full_grown)
+}
 
 // A heavy cloud lags behind the wind, so lighter ones catch up with it.
 pub fn Cloud.speed(self, wind: Wind) -> Int { wind * (72 - min(@water, full_grown)) / 72 }
@@ -42,7 +46,15 @@ fn Cloud.gap_to(self, place: Place) -> Int { ring.offset(@place, place).abs() - 
 
 pub fn Cloud.covers(self, place: Place) -> Bool { @gap_to(place) <= 0 }
 
-pub fn Cloud.touches(self, other: Cloud) -> Bool { @gap_to(other.place) <= other.radius() }
+pub fn Cloud.touches(self, other: Cloud) -> Bool {
+  claim result == (ring.between(@place, other.place) <= @radius() + other.radius())
+
+  @gap_to(other.place) <= other.radius()
+}
+
+pub spec fn Cloud.is_in_wake_of(self, beat: Place) -> Bool {
+  ring.between(@place, beat) <= @radius() + wake
+}
 
 // Whether a unit of water falls from the middle of this cloud in the coming tick.
 pub fn Cloud.is_dropping(self) -> Bool { @stage() == :raining and @storm_age % ticks_per_drop == 0 }
@@ -64,6 +76,12 @@ pub fn Cloud.after_tick(self, wind: Wind) -> Cloud? {
 pub fn merge(a: Cloud, b: Cloud) -> Cloud {
   claim result.water == a.water + b.water
 
+  // It lies on the shorter way between the two, where they balance, to the nearest whole place.
+  spec from_a = ring.between(a.place, result.place)
+  spec from_b = ring.between(b.place, result.place)
+  claim from_a + from_b == ring.between(a.place, b.place)
+  claim (from_a * a.water - from_b * b.water).abs() < a.water + b.water
+
   water = a.water + b.water
   Cloud {
     id: if a.water >= b.water { a.id } else { b.id },
@@ -80,8 +98,20 @@ pub spec fn are_apart(clouds: [Cloud]) -> Bool {
   }
 }
 
+// The last cloud has grown from something that arrived at `place`, and the rest are as they were.
+// It's right there if it took in no other cloud, and each that it took in may have pulled it up to
+// six and a half strips.
+pub spec fn has_grown_at(place: Place, before: [Cloud], after: [Cloud]) -> Bool {
+  taken_in = before.size + 1 - after.size
+  after.last() is some(grown)
+    and ring.between(place, grown.place) <= 6500 * taken_in
+    and every at in 0..after.size - 1 { before.has(after[at]) }
+}
+
 // What she lifts is drawn into a cloud that's in her wake, so a run of beats grows one cloud.
 pub fn feed(edit clouds: List<Cloud>, puff: Cloud) {
+  claim has_grown_at(puff.place, old clouds, clouds)
+
   near = clouds.find_last_where(other => other.gap_to(puff.place) <= wake)
   fed = if near is some(at) { merge(clouds.remove(at), puff) } else { puff }
   gather(edit clouds, fed)
@@ -92,6 +122,12 @@ pub fn gather(edit clouds: List<Cloud>, arrival: Cloud) {
   claim clouds.sum(cloud => cloud.water) == old clouds.sum(cloud => cloud.water) + arrival.water
   claim clouds.size <= old clouds.size + 1
   claim if are_apart(old clouds) { are_apart(clouds) }
+  claim has_grown_at(arrival.place, old clouds, clouds)
+
+  // Only clouds that touch are merged.
+  claim if not (old clouds).any(other => other.touches(arrival)) {
+    clouds == old clouds + [arrival]
+  }
 
   var grown = arrival
   while clouds.find_where(other => other.touches(grown)) is some(at) {

@@ -17,9 +17,13 @@ pub fn strip_at(place: Place) -> Strip {
   place / strip_length
 }
 
+// How far apart two places are, by the shorter way around.
+pub spec fn between(a: Place, b: Place) -> Int { min((a - b).abs(), length - (a - b).abs()) }
+
 // The shorter way from one place to another. It's positive in the direction that the bird flies.
 pub fn offset(from: Place, to: Place) -> Int {
   claim result.abs() <= length / 2 and (from + result).floor_mod(length) == to
+  claim result.abs() == between(from, to)
 
   ahead = wrap(to - from)
   if ahead > length / 2 { ahead - length } else { ahead }

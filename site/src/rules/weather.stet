@@ -45,6 +45,10 @@ pub spec fn Weather.water_aloft(self) -> Int { @clouds.sum(cloud => cloud.water)
 pub fn Weather.beat(edit self, place: Place, height: Int) -> Int {
   spec beneath = ring.strip_at(place)
   claim result >= 0 and (result > 0) == (old @mist[beneath] >= enough_mist)
+  claim if result > 0 {
+    result == (if height <= mist_top { 4 } else { 2 })
+  }
+
   claim if result == 0 { identical(self, old self) }
   claim @water_aloft() == old @water_aloft() + result
   claim every strip in 0..ring.strip_count {
@@ -52,6 +56,14 @@ pub fn Weather.beat(edit self, place: Place, height: Int) -> Int {
   }
 
   claim @landed == old @landed and @total == old @total
+
+  // The water goes to one cloud, by the beat. That's a new one just when none was in her wake.
+  spec is_sky_clear = every each in old @clouds { not each.is_in_wake_of(place) }
+  claim if result > 0 { cloud.has_grown_at(place, old @clouds, @clouds) }
+  claim (@clouds.size > old @clouds.size) == (result > 0 and is_sky_clear)
+  claim if result > 0 and is_sky_clear {
+    @clouds == old @clouds + [Cloud { id: old @next_id, place, water: result }]
+  }
 
   strip = ring.strip_at(place)
   if @mist[strip] < enough_mist { return 0 }
