@@ -61,6 +61,16 @@ pub fn Cloud.is_dropping(self) -> Bool { @stage() == :raining and @storm_age % t
 
 // The cloud a tick later, or none if it has rained itself out.
 pub fn Cloud.after_tick(self, wind: Wind) -> Cloud? {
+  // It drifts downwind, at between two thirds of the wind's speed and all of it.
+  claim if result is some(later) {
+    drift = ring.offset(@place, later.place)
+    min(wind, wind * 2 / 3) <= drift <= max(wind, wind * 2 / 3)
+  }
+
+  // Only a storm that has brewed loses any water, and then a unit at a time.
+  spec lost = @water - (result?.water else 0)
+  claim lost == 0 or (lost == 1 and @storm_age >= brewing_ticks)
+
   water = @water - (if @is_dropping() { 1 } else { 0 })
   if water == 0 { return none }
   Cloud {
@@ -125,13 +135,13 @@ pub fn gather(edit clouds: List<Cloud>, arrival: Cloud) {
   claim has_grown_at(arrival.place, old clouds, clouds)
 
   // Only clouds that touch are merged.
-  claim if not (old clouds).any(other => other.touches(arrival)) {
-    clouds == old clouds + [arrival]
-  }
+  claim (clouds.size > old clouds.size) == every other in old clouds { not other.touches(arrival) }
+  claim if clouds.size > old clouds.size { clouds == old clouds + [arrival] }
 
   var grown = arrival
   while clouds.find_where(other => other.touches(grown)) is some(at) {
     invariant if are_apart(old clouds) { are_apart(clouds) }
+    invariant clouds.size < old clouds.size or (clouds == old clouds and grown == arrival)
 
     grown = merge(clouds.remove(at), grown)
   }

@@ -78,6 +78,12 @@ spec fn drops_on(strip: Int, clouds: [Cloud]) -> Int {
   clouds.count(cloud => cloud.is_dropping() and ring.strip_at(cloud.place) == strip)
 }
 
+spec fn is_near_any(moved: Cloud, clouds: [Cloud], merges: Int) -> Bool {
+  any before in clouds {
+    ring.between(before.place, moved.place) <= 40 + 6500 * merges
+  }
+}
+
 // In a tick the clouds rain, drift and merge.
 pub fn Weather.advance(edit self) {
   // Left to itself, the weather never makes a cloud.
@@ -89,6 +95,15 @@ pub fn Weather.advance(edit self) {
     @landed[strip] == old @landed[strip] + drops_on(strip, old @clouds)
   }
 
+  // Each cloud is where one of those that were there has drifted to, or been pulled by merging.
+  claim every each in @clouds {
+    is_near_any(each, old @clouds, old @clouds.size - @clouds.size)
+  }
+
+  claim if @clouds.size == old @clouds.size {
+    every at, before in old @clouds { before.after_tick(@wind) == @clouds[at] }
+  }
+
   var drifted = List<Cloud>()
   for at, each in @clouds {
     invariant @landed.size == ring.strip_count and drifted.size <= at
@@ -97,6 +112,11 @@ pub fn Weather.advance(edit self) {
       == old @landed.sum() + @clouds[..at].sum(cloud => cloud.water)
     invariant every strip in 0..ring.strip_count {
       @landed[strip] == old @landed[strip] + drops_on(strip, @clouds[..at])
+    }
+
+    invariant every moved in drifted { is_near_any(moved, @clouds, at - drifted.size) }
+    invariant if drifted.size == at {
+      every done in 0..at { @clouds[done].after_tick(@wind) == drifted[done] }
     }
 
     if each.is_dropping() { @landed[ring.strip_at(each.place)] += 1 }
