@@ -36,6 +36,16 @@ pub proof fn orchards_want_rain_and_hay_does_not(thirst: island.Thirst, less: Si
   claim loads(:fruit(thirst), 0) == 0
 }
 
+// With what a dry field yields, this settles the loads for any amount of rain.
+pub proof fn a_unit_ripens_or_spoils_one_load(thirst: island.Thirst, rain: Size, one_more: Size) {
+  require one_more == rain + 1
+
+  spec ripened = loads(:fruit(thirst), one_more) - loads(:fruit(thirst), rain)
+  spec spoiled = loads(:hay, rain) - loads(:hay, one_more)
+  claim ripened == (if rain < thirst { 1 } else { 0 })
+  claim spoiled == (if rain < 10 { 1 } else { 0 })
+}
+
 pub data Yield { field: Field, rain: Int, loads: Int }
 
 pub type Harvest { pub readonly yields: List<Yield> }
@@ -65,7 +75,24 @@ pub fn Harvest.good_loads(self) -> Int { (@most_loads() * good_percent).ceil_div
 
 pub type Star = home | good_harvest | perfect_harvest
 
+spec fn has_had_its_wish(field: Field, weather: Weather) -> Bool {
+  rain = weather.landed[field.from..field.to].sum()
+  if field.crop is :fruit(thirst) { rain >= thirst } else { rain == 0 }
+}
+
 pub fn stars(flight: Flight) -> List<Star> {
+  spec yields = Harvest(flight.island, flight.weather).yields
+  spec possible = yields.sum(each => most_loads(each.field.crop))
+  claim result.has(:home) == (flight.status == :home)
+  claim result.has(:good_harvest) == (5 * yields.sum(each => each.loads) >= 4 * possible)
+
+  // Plenty in one field never makes up for a loss in another.
+  claim result.has(:perfect_harvest)
+    == every field in flight.island.fields { has_had_its_wish(field, flight.weather) }
+
+  // No star is given twice.
+  claim result.size == Star.all.count(star => result.has(star))
+
   Harvest(flight.island, flight.weather).stars(flight.status == :home)
 }
 
