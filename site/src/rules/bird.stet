@@ -62,11 +62,24 @@ pub fn Bird.fly(edit self, wants_beat: Bool, draft: Draft, ground: Elevation) {
   claim if @wing == 1 { @strength == old @strength - beat_cost } else { @strength >= old @strength }
   claim @plumes == old @plumes or (@plumes == old @plumes - 1 and @height == ground)
 
+  // A plume is lost just when she hits the ground and isn't still scrambling from the last scrape.
+  spec lift = if old @wing + 1 == downstroke_tick { downstroke_lift } else { 0 }
+  spec free_climb = old @climb + (glide_climb(draft) - old @climb) / 7 + lift
+  spec is_scrape = old @height + free_climb < ground and old @scramble <= 1
+  claim @plumes == (if is_scrape { max(old @plumes - 1, 0) } else { old @plumes })
+  claim @scramble == (if is_scrape { scramble_ticks } else { max(old @scramble - 1, 0) })
+
   @move_wings(wants_beat, draft)
   @climb += (glide_climb(draft) - @climb) / 7
   if @is_on_downstroke() { @climb += downstroke_lift }
   @scramble = max(@scramble - 1, 0)
   if @height + @climb < ground { @scrape(ground) } else { @height = min(@height + @climb, ceiling) }
+}
+
+// A claim can't call `fly`, which changes her, so it calls this.
+pub fn Bird.after_tick(take self, wants_beat: Bool, draft: Draft, ground: Elevation) -> Bird {
+  @fly(wants_beat, draft, ground)
+  self
 }
 
 // A beat that has begun is always finished, so a tap of the key is one whole beat.

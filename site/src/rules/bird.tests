@@ -40,3 +40,12 @@ test "scraping all the way up one slope costs one plume" {
   for tick in 1..=20 { bird.fly(false, :still, tick * 340) }
   expect bird.plumes == 2 and bird.height == 6800
 }
+
+test "a scrape costs another plume once a second and a half has passed since the last" {
+  (gap, plumes) = each((44, 2), (45, 1))
+  var bird = Bird { height: 0 }
+  bird.fly(false, :still, 1000)
+  bird = after(gap - 1, bird, false)
+  bird.fly(false, :still, 7000)
+  expect bird.plumes == plumes
+}

@@ -38,8 +38,20 @@ pub type Flight {
   claim @weather.water_aloft() + @weather.landed.sum() == @beats.sum(beat => beat.water)
   // She is never inside the ground.
   claim @bird.height >= @island.elevation_at(@place)
+  // She is home just when she has flown all four circuits, which bring her back to the nest.
+  claim @distance >= 0 and @place == (@island.nest + @distance) % ring.length
+  claim (@status == :home) == (@distance == 4 * ring.length)
+  claim if @status == :home { @place == @island.nest and @ticks >= dusk }
+  // Short of the nest, she flies on for just as long as she has a plume.
+  claim if @status == :flying {
+    @bird.plumes > 0 and @ticks < dusk and @distance == @ticks * bird.speed
+  }
+  claim if @status == :grounded { @bird.plumes == 0 and @distance < 4 * ring.length }
 
 pub fn Flight.new(island: Island) -> Flight {
+  claim result.island == island and result.ticks == 0 and result.beats.is_empty()
+  claim result.status == :flying and result.bird.plumes == 3
+
   bird = Bird.leaving(island.elevation_at(island.nest))
   Flight { island, weather: Weather.at_dawn(island), bird, place: island.nest }
 }
@@ -47,14 +59,28 @@ pub fn Flight.new(island: Island) -> Flight {
 // The weather goes on when she's no longer flying, until the day is over.
 pub fn Flight.advance(edit self, wants_beat: Bool) {
   claim if old @status != :flying { @beats == old @beats and @status == old @status }
+  claim if old @status != :flying { @bird == old @bird and @distance == old @distance }
+  claim @island == old @island
+
+  // She answers the player's key, in the air and over the ground of the place that she has reached.
+  claim if old @status == :flying {
+    @distance == old @distance + bird.speed
+      and @bird == (old @bird).after_tick(
+        wants_beat,
+        (old @weather).draft_at(@place),
+        @island.elevation_at(@place),
+      )
+  }
 
   if @is_over() { return }
-  @ticks += 1
-  if @status == :flying { @fly(wants_beat) }
+  if @status == :flying { @fly(wants_beat) } else { @ticks += 1 }
   @weather.advance()
 }
 
 fn Flight.fly(edit self, wants_beat: Bool) {
+  proved require @status == :flying
+
+  @ticks += 1
   @place = ring.wrap(@place + bird.speed)
   @distance += bird.speed
   @bird.fly(wants_beat, @weather.draft_at(@place), @island.elevation_at(@place))

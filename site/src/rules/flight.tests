@@ -45,3 +45,25 @@ test "on her next circuit, a storm that she raised drags her down and a fair clo
   settled = climbs[climbs.size - 1]
   expect if draft == :down { settled < -90 } else { settled > 20 }
 }
+
+// She has flown carefully until this tick, and is then on the ground with one plume and sinking.
+fn about_to_scrape_at(ticks: Int) -> Flight {
+  var flight = Flight(sample_island())
+  while flight.ticks < ticks { flight.advance(keeps_clear(flight)) }
+  ground = flight.island.elevation_at(flight.place)
+  var battered = Bird.leaving(ground)
+  while battered.after_tick(false, :still, ground).plumes > 0 {
+    battered.fly(false, :still, ground)
+  }
+
+  Flight { ..flight, bird: battered }
+}
+
+test "a third scrape a tick short of the nest grounds her, and one on the nest itself doesn't" {
+  (ticks, status) = each((2878, Status.grounded), (2879, Status.home))
+  var flight = about_to_scrape_at(ticks)
+  flight.advance(false)
+  expect flight.bird.plumes == 0 and flight.status == status
+  while not flight.is_over() { flight.advance(true) }
+  expect flight.status == status and flight.circuit() == 4
+}
