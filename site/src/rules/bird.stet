@@ -60,6 +60,11 @@ pub fn Bird.fly(edit self, wants_beat: Bool, draft: Draft, ground: Elevation) {
   // A beat begins only when it's asked for, and it's always paid for.
   claim (@wing == 1) == (wants_beat and old @wing == 0 and old @strength >= beat_cost)
   claim if @wing == 1 { @strength == old @strength - beat_cost } else { @strength >= old @strength }
+
+  // Once it has begun, nothing stops it short of its downstroke.
+  claim if old @wing > 0 { @wing == (old @wing + 1) % beat_ticks }
+  claim 1 < downstroke_tick < beat_ticks
+
   claim @plumes == old @plumes or (@plumes == old @plumes - 1 and @height == ground)
 
   // A plume is lost just when she hits the ground and isn't still scrambling from the last scrape.

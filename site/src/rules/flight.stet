@@ -72,6 +72,21 @@ pub fn Flight.advance(edit self, wants_beat: Bool) {
       )
   }
 
+  // Every downstroke reaches the weather once, from where she is, and goes on the record with what
+  // it lifted. Nothing else that she does touches either.
+  spec is_downstroke = old @status == :flying and old @bird.wing + 1 == bird.downstroke_tick
+  claim if is_downstroke {
+    (stirred, water) = (old @weather).after_beat(@place, @bird.height)
+    @weather == stirred.after_tick()
+      and @beats == old @beats + [Beat { tick: @ticks, place: @place, height: @bird.height, water }]
+  }
+
+  claim if not is_downstroke and not old @is_over() {
+    @weather == (old @weather).after_tick() and @beats == old @beats
+  }
+
+  claim if old @is_over() { identical(self, old self) } else { @ticks == old @ticks + 1 }
+
   if @is_over() { return }
   if @status == :flying { @fly(wants_beat) } else { @ticks += 1 }
   @weather.advance()

@@ -20,7 +20,11 @@ pub table Ground | mist: Int {
   lake           | 14
 }
 
-pub fn Ground.is_dry(self) -> Bool { self is not :marsh | :lake }
+pub fn Ground.is_dry(self) -> Bool {
+  claim result == (@mist == 0)
+
+  self is not :marsh | :lake
+}
 
 pub type Crop = fruit(thirst: Thirst) | hay
 

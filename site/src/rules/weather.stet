@@ -33,6 +33,7 @@ pub type Weather {
 pub fn Weather.at_dawn(island: Island) -> Weather {
   claim result.clouds.is_empty() and result.landed.all(units => units == 0)
   claim every strip in 0..ring.strip_count { result.mist[strip] == island.grounds[strip].mist }
+  claim result.wind == island.wind
 
   mist = island.grounds.map(ground => ground.mist)
   landed = List.filled(ring.strip_count, 0)
@@ -124,6 +125,17 @@ pub fn Weather.advance(edit self) {
   }
 
   @clouds = drifted
+}
+
+// A claim can't call `beat` or `advance`, which change the weather, so it calls these.
+pub fn Weather.after_beat(take self, place: Place, height: Int) -> (Weather, Int) {
+  water = @beat(place, height)
+  (self, water)
+}
+
+pub fn Weather.after_tick(take self) -> Weather {
+  @advance()
+  self
 }
 
 pub fn Weather.draft_at(self, place: Place) -> Draft {
