@@ -9,6 +9,9 @@ import ./saved
 import ./stage { Stage }
 import ./title { Title }
 
+// A score can only be saved by way of `add_score`, which works it out from a finished flight.
+claim never uses Storage.set except [saved.add_score, saved.toggle_sound]
+
 type Shortcut = pause | start_over | mute
 
 const commands = [

@@ -3,7 +3,6 @@ import ./rules/flight { Flight }
 import ./rules/levels { Level }
 import ./rules/outlook
 import ./rules/recordings
-import ./rules/scores { Score }
 import ./saved
 
 // After she lands there's a moment to see it, and then the rest of the day is hurried through.
@@ -115,7 +114,7 @@ fn pass_evening(seconds: F64) {
   run_ticks(if @evening_seconds < landing_seconds { seconds } else { haste * seconds })
   if not @today.is_over() or @evening_seconds < shortest_evening_seconds { return }
   @phase = :harvest
-  if not @is_replay { saved.add_score(@level, Score.of(@today)) }
+  if not @is_replay { saved.add_score(@level, @today) }
 }
 
 fn run_ticks(seconds: F64) {

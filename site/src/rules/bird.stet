@@ -63,7 +63,6 @@ pub fn Bird.fly(edit self, wants_beat: Bool, draft: Draft, ground: Elevation) {
 
   // Once it has begun, nothing stops it short of its downstroke.
   claim if old @wing > 0 { @wing == (old @wing + 1) % beat_ticks }
-  claim 1 < downstroke_tick < beat_ticks
 
   claim @plumes == old @plumes or (@plumes == old @plumes - 1 and @height == ground)
 

@@ -8,6 +8,13 @@ pub data Score { stars: Int, loads: Int } where 0 <= stars <= 3 and loads >= 0
 pub Score is Json
 
 pub fn Score.of(today: Flight) -> Score {
+  // The rain that falls after she lands counts, so there's no score until the last of it.
+  proved require today.is_over()
+  claim result.stars == harvest.stars(today).size
+  claim result.loads == today.island.fields.sum(field => {
+    harvest.loads(field.crop, today.weather.landed[field.from..field.to].sum())
+  })
+
   Score { stars: harvest.stars(today).size, loads: Harvest(today.island, today.weather).loads() }
 }
 
@@ -27,6 +34,14 @@ pub fn Scores.add(edit self, level: Level, score: Score) {
   claim every name, before in old @best {
     @best.get(name) is some(kept) and kept.stars >= before.stars and kept.loads >= before.loads
   }
+
+  // Nothing is saved that wasn't earned on this island, by this flight or an earlier one.
+  spec earlier = (old @best).get(level.name)
+  claim @on(level) is some(kept)
+    and (kept.stars == score.stars or kept.stars == earlier?.stars)
+    and (kept.loads == score.loads or kept.loads == earlier?.loads)
+  claim every name, kept in @best { name == level.name or (old @best).get(name) == kept }
+  claim every other: Level { other == level or @on(other) == (old self).on(other) }
 
   so_far = @on(level) else score
   @best[level.name] = Score {
