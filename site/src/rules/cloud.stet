@@ -108,6 +108,15 @@ pub spec fn are_apart(clouds: [Cloud]) -> Bool {
   }
 }
 
+// How far along the oldest storm is, or 0 if there's none.
+pub spec fn oldest_storm_age(clouds: [Cloud]) -> Int {
+  claim result >= 0 and every each in clouds { each.storm_age <= result }
+  claim result == 0 or any each in clouds { each.storm_age == result }
+
+  last = clouds.last() else return 0
+  max(oldest_storm_age(clouds[..clouds.size - 1]), last.storm_age)
+}
+
 // The last cloud has grown from something that arrived at `place`, and the rest are as they were.
 // It's right there if it took in no other cloud, and each that it took in may have pulled it up to
 // six and a half strips.
@@ -137,6 +146,9 @@ pub fn gather(edit clouds: List<Cloud>, arrival: Cloud) {
   // Only clouds that touch are merged.
   claim (clouds.size > old clouds.size) == every other in old clouds { not other.touches(arrival) }
   claim if clouds.size > old clouds.size { clouds == old clouds + [arrival] }
+
+  // Merging never sets a storm back.
+  claim oldest_storm_age(clouds) == max(oldest_storm_age(old clouds), arrival.storm_age)
 
   var grown = arrival
   while clouds.find_where(other => other.touches(grown)) is some(at) {

@@ -111,6 +111,21 @@ fn Flight.fly(edit self, wants_beat: Bool) {
 // Storms that are left at dusk rain themselves out overnight. Fair clouds keep their water.
 pub fn Flight.is_over(self) -> Bool { @ticks >= dusk and not @weather.has_storm() }
 
+// This is here to be proved, for any flight so far and any ticks in which the key is held.
+pub fn the_day_always_ends(take today: Flight, held_ticks: Set<Int>) -> Flight {
+  claim terminates
+  claim result.status != :flying and result.ticks >= dusk
+  claim every each in result.weather.clouds { each.water < 10 and each.storm_age == 0 }
+
+  while not today.is_over() {
+    decreases (max(dusk - today.ticks, 0), today.weather.most_stormy_ticks())
+
+    today.advance(held_ticks.has(today.ticks))
+  }
+
+  today
+}
+
 // The downstroke that she made in the latest tick, if she made one.
 pub fn Flight.fresh_beat(self) -> Beat? {
   beat = try @beats.last()

@@ -7,8 +7,12 @@ import ./weather { Weather }
 // The weather at the end of the day, once the clouds that are already in the sky have run their
 // course.
 pub fn forecast(today: Flight) -> Weather {
+  claim terminates
+
   var weather = today.weather, ticks = today.ticks
   while ticks < flight.dusk or weather.has_storm() {
+    decreases (max(flight.dusk - ticks, 0), weather.most_stormy_ticks())
+
     weather.advance()
     ticks += 1
   }

@@ -85,6 +85,14 @@ spec fn is_near_any(moved: Cloud, clouds: [Cloud], merges: Int) -> Bool {
   }
 }
 
+// If she doesn't beat again, the storms are over within this many ticks. The oldest one's next drop
+// is known, and at worst each unit after that has to wait for a new storm to brew.
+pub spec fn Weather.most_stormy_ticks(self) -> Int {
+  age = cloud.oldest_storm_age(@clouds)
+  until_next_drop = max(cloud.brewing_ticks - age, (-age).floor_mod(cloud.ticks_per_drop))
+  until_next_drop + @water_aloft() * (cloud.brewing_ticks + 1)
+}
+
 // In a tick the clouds rain, drift and merge.
 pub fn Weather.advance(edit self) {
   // Left to itself, the weather never makes a cloud.
@@ -105,6 +113,9 @@ pub fn Weather.advance(edit self) {
     every at, before in old @clouds { before.after_tick(@wind) == @clouds[at] }
   }
 
+  // No storm can hang in the sky for ever, however the clouds merge.
+  claim if old @has_storm() { 0 <= @most_stormy_ticks() < old @most_stormy_ticks() }
+
   var drifted = List<Cloud>()
   for at, each in @clouds {
     invariant @landed.size == ring.strip_count and drifted.size <= at
@@ -119,6 +130,13 @@ pub fn Weather.advance(edit self) {
     invariant if drifted.size == at {
       every done in 0..at { @clouds[done].after_tick(@wind) == drifted[done] }
     }
+
+    // Either a drop has landed, or the oldest storm is a tick nearer to its next.
+    invariant @landed.sum() > old @landed.sum() or not @clouds[..at].any(it => it.is_dropping())
+    invariant @landed.sum() > old @landed.sum()
+      or cloud.oldest_storm_age(drifted)
+        == cloud.oldest_storm_age(@clouds[..at])
+          + (if @clouds[..at].any(it => it.stage() != :fair) { 1 } else { 0 })
 
     if each.is_dropping() { @landed[ring.strip_at(each.place)] += 1 }
     if each.after_tick(@wind) is some(moved) { cloud.gather(edit drifted, moved) }
