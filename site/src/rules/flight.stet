@@ -36,6 +36,12 @@ pub type Flight {
   }
   // Every unit that's in a cloud or has landed was lifted by one of her downstrokes.
   claim @weather.water_aloft() + @weather.landed.sum() == @beats.sum(beat => beat.water)
+  // The map marks each beat at a place that she has flown over, and on the right circuit.
+  claim every beat in @beats {
+    0 < beat.tick * bird.speed <= @distance
+      and beat.place == (@island.nest + beat.tick * bird.speed) % ring.length
+  }
+  claim @distance <= @ticks * bird.speed
   // She is never inside the ground.
   claim @bird.height >= @island.elevation_at(@place)
   // She is home just when she has flown all four circuits, which bring her back to the nest.

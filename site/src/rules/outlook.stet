@@ -4,20 +4,42 @@ import ./flight { Flight }
 import ./ring { Place }
 import ./weather { Weather }
 
+// What the weather comes to by the end of the day, if it's left to itself from this tick on.
+spec fn left_alone(weather: Weather, ticks: Int) -> Weather {
+  decreases (max(flight.dusk - ticks, 0), weather.most_stormy_ticks())
+
+  if ticks >= flight.dusk and not weather.has_storm() { return weather }
+  if weather.after_tick() returns _ { left_alone(weather.after_tick(), ticks + 1) } else { weather }
+}
+
 // The weather at the end of the day, once the clouds that are already in the sky have run their
 // course.
 pub fn forecast(today: Flight) -> Weather {
   claim terminates
+  claim result == left_alone(today.weather, today.ticks)
+  claim if today.is_over() { result == today.weather }
 
   var weather = today.weather, ticks = today.ticks
   while ticks < flight.dusk or weather.has_storm() {
     decreases (max(flight.dusk - ticks, 0), weather.most_stormy_ticks())
+    invariant left_alone(weather, ticks) == left_alone(today.weather, today.ticks)
 
     weather.advance()
     ticks += 1
   }
 
   weather
+}
+
+// This is here to be proved. A tick in which she lifts no water leaves the forecast as it was, so
+// the page can keep it until then, and if she lifts no more it's how the day ends.
+pub fn the_forecast_holds(today: Flight, wants_beat: Bool) -> Bool {
+  claim result
+
+  var later = today
+  later.advance(wants_beat)
+  has_lifted = later.fresh_beat() is some(beat) and beat.water > 0
+  has_lifted or forecast(later) == forecast(today)
 }
 
 pub data Waypoint { place: Place, height: Int, is_scrape: Bool }
