@@ -1,6 +1,6 @@
 import random
 import ./cloud { Draft }
-import ./helpers { flown, keeps_clear, sample_island }
+import ./helpers { flown, keeps_clear, random_stretches, sample_island }
 
 test "if she never beats she is grounded on her first circuit, and no rain falls" {
   flight = flown(sample_island(), _ => false)
@@ -25,6 +25,26 @@ test "whatever the player does, the day ends with no storm left" (wind: island.W
   flight = flown(sample_island(wind: wind), it => keeps_clear(it) or rng.chance(0.02))
   expect flight.ticks >= dusk and flight.status != :flying
   expect flight.weather.clouds.all(cloud => cloud.water < 10)
+}
+
+// The claims leave out a call that panics, so this also looks for one.
+test "on any island, a day runs to its end, and the mist has lost just what her beats lifted" (
+  wind: island.Wind,
+  seed: u16,
+) {
+  var rng = random.new(seed)
+  eagerness = rng.float() / 4.0
+  flight = flown(Island(wind, random_stretches(seed)), _ => rng.chance(eagerness))
+  for strip, ground in flight.island.grounds {
+    lifted = flight.beats.filter(beat => beat.place / 1000 == strip).sum(beat => beat.water)
+    at_dawn = match ground {
+      :lake => 14
+      :marsh => 6
+      else => 0
+    }
+
+    expect flight.weather.mist[strip] == at_dawn - lifted
+  }
 }
 
 test "on her next circuit, a storm that she raised drags her down and a fair cloud lifts her" {

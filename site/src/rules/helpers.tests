@@ -1,5 +1,6 @@
+import random
 import ./flight { Flight }
-import ./island { Island, Wind, crag, hay, lake, marsh, meadow, orchard }
+import ./island { Island, Stretch, Wind, crag, hay, lake, marsh, meadow, orchard, village }
 
 // The crag is on strips 0 to 3, the lake on 10 to 19, the orchard on 20 to 29, the hay on 30 to 34
 // and the marsh on 50 to 53.
@@ -8,6 +9,26 @@ pub fn sample_island(wind: Wind = 12) -> Island {
     crag(4, 4000), meadow(6), lake(10), orchard(10, "Pears", 20), hay(5, "Long Hay"), meadow(15),
     marsh(4), meadow(18),
   ])
+}
+
+// Unlike the five real islands, these may have the nest on a lake, or a field that ends the ring.
+pub fn random_stretches(seed: u16) -> List<Stretch> {
+  var rng = random.new(seed), stretches = List<Stretch>(), strips_left = 72
+  while strips_left > 0 {
+    width = min(1 + rng.below(20), strips_left)
+    strips_left -= width
+    stretches.push(match rng.below(7) {
+      0 => crag(width, rng.below(7001))
+      1 => meadow(width)
+      2 => village(width)
+      3 => marsh(width)
+      4 => lake(width)
+      5 => orchard(width, "Orchard {strips_left}", 1 + rng.below(99))
+      else => hay(width, "Hay {strips_left}")
+    })
+  }
+
+  stretches
 }
 
 pub fn flown(island: Island, wants_beat: fn(Flight) -> Bool) -> Flight {

@@ -50,10 +50,32 @@ pub type Island {
     every earlier in 0..later { @fields[earlier].to <= @fields[later].from }
   }
 
+spec fn has_field_of(stretch: Stretch, earlier: [Stretch], fields: [Field]) -> Bool {
+  (name, crop) = stretch.field else return true
+  from = earlier.sum(each => each.width)
+  any field in fields {
+    field.name == name
+      and field.crop == crop
+      and field.from == from
+      and field.to == from + stretch.width
+  }
+}
+
 // The nest is on top of the first stretch.
 pub fn Island.new(wind: Wind, stretches: [Stretch]) -> Island {
+  claim result.wind == wind
+
+  // There's a field for each stretch that has one, and it covers just that stretch's strips.
+  claim result.fields.size == stretches.count(stretch => stretch.field is not none)
+  claim every at in 0..stretches.size {
+    has_field_of(stretches[at], stretches[..at], result.fields)
+  }
+
   var grounds = List<Ground>(), elevations = List<Elevation>(), fields = List<Field>()
-  for stretch in stretches {
+  for at, stretch in stretches {
+    invariant grounds.size == stretches[..at].sum(each => each.width)
+    invariant every done in 0..at { has_field_of(stretches[done], stretches[..done], fields) }
+
     from = grounds.size
     grounds.grow_by(stretch.width, stretch.ground)
     elevations.append(List.filled_by(stretch.width, step => stretch.elevation(step)))

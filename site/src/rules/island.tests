@@ -1,4 +1,4 @@
-import ./helpers { sample_island }
+import ./helpers { random_stretches, sample_island }
 
 test "stretches are laid end to end, and the nest is on top of the first" {
   island = sample_island()
@@ -20,4 +20,20 @@ test "a field's last strip is its own, and the next is its neighbor's" {
   island = sample_island()
   names = [19, 20, 29, 30, 34, 35].map(strip => island.field_at(strip)?.name else "-")
   expect names == ["-", "Pears", "Pears", "Long Hay", "Long Hay", "-"]
+}
+
+test "a crag of odd width has a level top, and one that ends the ring slopes down to its start" {
+  island = Island(0, [meadow(69), crag(3, 3000)])
+  heights = [69000, 70000, 70500, 71000, 71500, 0].map(place => island.elevation_at(place))
+  expect heights == [0, 2000, 2000, 2000, 1000, 0]
+}
+
+test "on any island, each strip has the ground and the field of its own stretch" (seed: u16) {
+  stretches = random_stretches(seed)
+  island = Island(0, stretches)
+  for strip, stretch in stretches.flat_map(each => List.filled(each.width, each)) {
+    expect island.ground_at(strip * 1000) == stretch.ground
+    expect island.field_at(strip).map(field => (field.name, field.crop)) == stretch.field
+    expect island.elevation_at(strip * 1000 + 500) <= stretch.rise
+  }
 }
