@@ -52,6 +52,8 @@ pub fn Cloud.touches(self, other: Cloud) -> Bool {
   @gap_to(other.place) <= other.radius()
 }
 
+pub spec fn Cloud.is_over(self, place: Place) -> Bool { ring.between(@place, place) <= @radius() }
+
 pub spec fn Cloud.is_in_wake_of(self, beat: Place) -> Bool {
   ring.between(@place, beat) <= @radius() + wake
 }

@@ -26,3 +26,17 @@ test "a light cloud drifts faster than a heavy one, whichever way the wind blows
   expect (light.speed(12), heavy.speed(12)) == (11, 8)
   expect (light.speed(-12), heavy.speed(-12)) == (-11, -8)
 }
+
+test "a cloud grows wider and slower up to 24 units, and no further" {
+  clouds = [1, 23, 24, 200].map(water => Cloud { id: 0, place: 0, water })
+  expect clouds.map(cloud => cloud.radius()) == [1280, 3040, 3120, 3120]
+  expect clouds.map(cloud => cloud.speed(40)) == [39, 27, 26, 26]
+}
+
+test "a beat feeds a cloud from up to 3,200 beyond its edge, even across the ring's start" {
+  // This cloud's edge is at 520.
+  (place, count) = each((3720, 1), (3721, 2))
+  var clouds: List<Cloud> = [Cloud { id: 0, place: 71000, water: 4 }]
+  feed(edit clouds, Cloud { id: 1, place, water: 2 })
+  expect clouds.size == count
+}

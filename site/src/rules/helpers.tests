@@ -42,3 +42,18 @@ pub fn keeps_clear(flight: Flight) -> Bool {
   is_near_nest = flight.place > 62000 or flight.place < 2000
   flight.bird.height < if is_near_nest { 5000 } else { 1800 }
 }
+
+// With no wind, she beats over the lake until this tick, and comes around to the cloud that's made.
+pub fn back_under_her_cloud(last_beat: Int) -> Flight {
+  var flight = Flight(sample_island(wind: 0))
+  while flight.ticks < 720 {
+    is_climbing_back = flight.ticks > 230 and flight.bird.height < 8500
+    flight.advance(95 <= flight.ticks < last_beat or is_climbing_back)
+  }
+
+  while flight.status == :flying and flight.weather.draft_at(flight.place) == :still {
+    flight.advance(false)
+  }
+
+  flight
+}

@@ -1,4 +1,5 @@
-import ./helpers { keeps_clear, sample_island }
+import ./cloud { Draft }
+import ./helpers { back_under_her_cloud, keeps_clear, sample_island }
 import ./island
 
 type Tick = Int where 0 <= it <= 2880
@@ -24,4 +25,22 @@ test "the glide path ends where she would really scrape" {
   while today.bird.plumes == 3 { today.advance(false) }
   expect path.size == today.ticks
   expect path.last() == Waypoint { place: today.place, height: 0, is_scrape: true }
+}
+
+test "with no wind, the glide path follows her through a cloud's draft" {
+  (last_beat, draft) = each((150, Draft.down), (125, Draft.up))
+  var today = back_under_her_cloud(last_beat)
+  expect today.weather.draft_at(today.place) == draft
+  path = glide_path(today, 20)
+  expect path.size == 20
+  for waypoint in path {
+    today.advance(false)
+    expect waypoint == Waypoint { place: today.place, height: today.bird.height, is_scrape: false }
+  }
+}
+
+test "the glide path goes no further than the nest at dusk" {
+  var today = Flight(sample_island())
+  while today.ticks < 2875 { today.advance(keeps_clear(today)) }
+  expect glide_path(today, 50).map(waypoint => waypoint.place) == [1600, 1700, 1800, 1900, 2000]
 }

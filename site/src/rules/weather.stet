@@ -157,6 +157,14 @@ pub fn Weather.after_tick(take self) -> Weather {
 }
 
 pub fn Weather.draft_at(self, place: Place) -> Draft {
+  // The air sinks under a raining cloud, and rises under any other that has settled.
+  claim (result == :down) == any each in @clouds {
+    each.is_over(place) and each.storm_age >= cloud.brewing_ticks
+  }
+  claim (result == :up) == any each in @clouds {
+    each.is_over(place) and each.storm_age < cloud.brewing_ticks and each.age >= cloud.settling_ticks
+  }
+
   @clouds.first_where(cloud => cloud.covers(place))?.draft() else :still
 }
 
