@@ -1,5 +1,5 @@
 import ./harvest
-import ./helpers { sample_island }
+import ./helpers { back_under_her_cloud, sample_island }
 import ./levels { Level }
 
 // The hints that a player sees, in order, who holds the key in just these ticks.
@@ -21,6 +21,12 @@ test "a player who only glides is told to climb" { expect hints_until(240, 0, 0)
 
 test "a player who never lets go is told why she has stopped beating" {
   expect hints_until(160, 0, 160).last() == :spent
+}
+
+// The wind carries the cloud clear of the lake, where she'd be told to beat instead.
+test "a player who comes around under her own cloud is told of its draft" {
+  expect hint(back_under_her_cloud(150, wind: 16)) == :downdraft
+  expect hint(back_under_her_cloud(125, wind: 16)) == :updraft
 }
 
 test "a player who only does what the hints say, a little late, gets home with a good harvest" {

@@ -14,7 +14,14 @@ pub type Status = flying | home | grounded
 // A downstroke, and the water that it lifted.
 pub data Beat { tick: Int, place: Place, height: Int, water: Int }
 
-pub fn Beat.circuit(self) -> Int { (@tick - 1) / circuit_ticks }
+// This counts from 0. A beat that's right over the nest belongs to the circuit that ends there.
+pub fn Beat.circuit(self) -> Int {
+  claim if @tick > 0 {
+    result * ring.length < @tick * bird.speed <= (result + 1) * ring.length
+  }
+
+  (@tick - 1) / circuit_ticks
+}
 
 pub type Flight {
   pub readonly island: Island,
@@ -91,6 +98,7 @@ pub fn Flight.advance(edit self, wants_beat: Bool) {
     @weather == (old @weather).after_tick() and @beats == old @beats
   }
 
+  claim if not old @is_over() { (@fresh_beat() is not none) == is_downstroke }
   claim if old @is_over() { identical(self, old self) } else { @ticks == old @ticks + 1 }
 
   if @is_over() { return }
@@ -139,4 +147,9 @@ pub fn Flight.fresh_beat(self) -> Beat? {
 }
 
 // Which circuit she's on, or came down on, counting from 1.
-pub fn Flight.circuit(self) -> Int { max(@distance.ceil_div(ring.length), 1) }
+pub fn Flight.circuit(self) -> Int {
+  claim 1 <= result <= 4 and @distance <= result * ring.length
+  claim result == 1 or @distance > (result - 1) * ring.length
+
+  max(@distance.ceil_div(ring.length), 1)
+}

@@ -43,10 +43,12 @@ pub fn keeps_clear(flight: Flight) -> Bool {
   flight.bird.height < if is_near_nest { 5000 } else { 1800 }
 }
 
-// With no wind, she beats over the lake until this tick, and comes around to the cloud that's made.
-pub fn back_under_her_cloud(last_beat: Int) -> Flight {
-  var flight = Flight(sample_island(wind: 0))
-  while flight.ticks < 720 {
+// She beats over the lake until this tick, and comes around to the cloud that she made.
+pub fn back_under_her_cloud(last_beat: Int, wind: Wind = 0) -> Flight {
+  var flight = Flight(sample_island(wind: wind))
+
+  // She stays high until she's nearly at the lake again, and then glides.
+  while flight.ticks < 795 {
     is_climbing_back = flight.ticks > 230 and flight.bird.height < 8500
     flight.advance(95 <= flight.ticks < last_beat or is_climbing_back)
   }

@@ -15,6 +15,9 @@ pub data Ledger {
 pub fn Ledger.of(today: Flight) -> Ledger {
   claim result.wet_beats + result.dry_beats == today.beats.size
   claim result.on_orchards + result.on_hay + result.elsewhere + result.aloft == result.lifted
+  claim result.dry_beats == today.beats.count(beat => beat.water <= 0)
+  claim result.lifted == today.weather.total - today.weather.mist.sum()
+  claim result.aloft == today.weather.water_aloft()
 
   yields = Harvest(today.island, today.weather).yields
   on_orchards = yields.sum(each => if each.field.crop == :hay { 0 } else { each.rain })

@@ -161,8 +161,11 @@ pub fn Weather.draft_at(self, place: Place) -> Draft {
   claim (result == :down) == any each in @clouds {
     each.is_over(place) and each.storm_age >= cloud.brewing_ticks
   }
+
   claim (result == :up) == any each in @clouds {
-    each.is_over(place) and each.storm_age < cloud.brewing_ticks and each.age >= cloud.settling_ticks
+    each.is_over(place)
+      and each.storm_age < cloud.brewing_ticks
+      and each.age >= cloud.settling_ticks
   }
 
   @clouds.first_where(cloud => cloud.covers(place))?.draft() else :still
