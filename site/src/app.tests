@@ -60,6 +60,16 @@ test "a tap between two frames is one beat, and the mouse beats for as long as i
   expect strength(tab) == 8
 }
 
+test "a key's repeats aren't taken for taps, so she stops when it's let go" {
+  tab = open_on_the_nest()
+  tab.key_down("space")
+  wait(300ms)
+  tab.key_repeat("space")
+  tab.key_up("space")
+  wait(500ms)
+  expect strength(tab) == 9
+}
+
 test "she beats until the last finger is lifted, and stops if the touch is interrupted" {
   tab = open_on_the_nest()
   tab.finger_down(css("canvas"), 250.0, 200.0)

@@ -97,6 +97,40 @@ test "a perfect flight can be watched to its harvest, and pressing keys doesn't 
   expect tab.texts(css("nav small")) == ["20 loads"] and tab.count(css("nav .earned")) == 0
 }
 
+test "Fly it yourself leaves the recording behind, and a worse flight lowers no score" {
+  set_time_limit(120s)
+  tab = fall_after_one_storm()
+  tab.click("Watch a perfect flight")
+  wait(7s)
+  expect tab.count(css(".due")) == 1
+  tab.click("Fly it yourself")
+  expect tab.count(css(".due")) == 0
+  tab.press("space")
+  expect becomes_true(30s, () => tab.is_visible("Down on circuit 1"))
+  expect tab.texts(css(".total")) == ["10 of 54 loads harvested"]
+  tab.reload()
+  expect tab.texts(css("nav small")) == ["20 loads"]
+}
+
+// Neither lifts any water, so the loads are the hay's: one field of it on the first island, and two
+// on the third.
+test "two tabs that fly at once each save a score, under their own island" {
+  set_time_limit(120s)
+  tabs = [open_on_the_nest(), open_on_the_nest(island: "Contrary Isle")]
+  for tab in tabs {
+    tab.set_frame_rate(4)
+    tab.press("space")
+  }
+
+  expect becomes_true(30s, () => tabs.all(tab => tab.is_visible("Down on circuit 1")))
+  for tab in tabs {
+    tab.reload()
+    expect tab.count(css("nav small")) == 2
+    expect tab.texts(css("nav button:nth-child(1) small")) == ["10 loads"]
+    expect tab.texts(css("nav button:nth-child(3) small")) == ["20 loads"]
+  }
+}
+
 test "a player who follows the hints gets home, and the stars are there on the next visit" {
   set_time_limit(300s)
   tab = open_on_the_nest()

@@ -46,3 +46,11 @@ test "each island shows its own saved score, and one that makes no sense is igno
   tab.reload()
   expect tab.is_visible("Fly Pippin Isle") and tab.count(css(".earned")) == 0
 }
+
+test "the flight behind the title can play to its end, and earns the player nothing" {
+  set_time_limit(120s)
+  tab = open_title()
+  tab.set_frame_rate(4)
+  wait(80s)
+  expect tab.is_visible("Fly Pippin Isle") and tab.stored(:local, "scores") is none
+}
