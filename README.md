@@ -25,40 +25,67 @@ too. P pauses, R starts over and M mutes.
 - The air rises under a cloud that's three seconds old, and sinks under one that's raining.
 - She has strength for ten beats. Gliding gives it back, twice as fast in an updraft and not at all
   in a downdraft. The third scrape on the ground ends her flight, and a dotted line shows where a
-  glide would take her.
+  glide would take her. For a second and a half after a scrape, another doesn't count. If the third
+  comes in the very tick that she reaches the nest at dusk, she is home.
 - A unit of rain ripens one load of fruit until an orchard has had enough, or spoils one of a
   hayfield's ten loads. Storms rain themselves out after she lands, and that rain counts.
 - There's a star for getting home, one for four fifths of the loads and one for all of them. The
-  best for each island is kept in the browser.
+  best for each island is kept in the browser, once the day has reached its harvest.
 
 ## The rules that it keeps
 
 These are proved, for any island and any play:
 
-- **Clouds form only where a wingbeat meets enough moisture.** A beat lifts water exactly when the
-  strip beneath it has enough mist, and otherwise leaves the weather as it was. Dry ground never has
-  mist. All the water that's in a cloud or has landed was lifted by her beats.
+- **Clouds form only where a wingbeat meets enough moisture.** Every downstroke reaches the weather
+  once, from where she is, and nothing else that she does changes it. It lifts 4 units or 2 exactly
+  when the strip beneath has enough mist, and dry ground never has any. All the water that's in a
+  cloud or has landed was lifted by her beats.
+- **A cloud is where the beat was.** With no cloud in her wake, a new one forms at the very place of
+  the beat. Otherwise the water joins a cloud, which ends up within six and a half strips of the
+  beat for each cloud that it took in. After that a cloud moves only by drifting downwind, no faster
+  than the wind, or by merging. Two clouds merge on the shorter way between them, where they balance.
 - **Water is counted in whole units, and is kept.** Mist, clouds and landed rain always add up to
   the mist that there was at dawn. A merged cloud holds the water of both, and no two clouds are
   left touching.
 - **Each field is judged by the rain that landed on it.** A drop lands on the strip under its cloud.
-  A field's rain is the sum over its own strips, and no two fields share a strip. More rain never
-  hurts an orchard or helps hay. An orchard is perfect just when it has had what it wants, and hay
-  just when it has had none.
-- She is never below the ground, and she begins a beat only when asked and when she can pay for it.
-- Adding a score never lowers one that was saved.
+  A field covers just the strips that it was laid out on, shares none, and gets the sum of their
+  rain. An orchard starts with no loads, and each unit ripens one until it has had what it wants.
+  Hay starts with ten, and each unit spoils one until there are none.
+- **She is home just when she has flown all four circuits,** and is then at the nest. Short of that,
+  she is grounded just when she has lost her three plumes, and stays so. Hitting the ground costs a
+  plume, unless she's still scrambling from the last one that she lost.
+- She is never below the ground, and she begins a beat just when she's asked, is between beats and
+  can pay for it. She meets a downdraft just under a raining cloud, and an updraft just under any
+  other that has settled.
+- **The day always ends,** with her home or grounded and no storm left.
+- The forecast stays the same until she lifts more water, and at the day's end it's the real weather.
+- A flight earns its stars just for getting home, for four fifths of the loads, and for every orchard
+  having had enough and all the hay none.
+- A score is worked out only from a finished day. Adding it keeps the higher stars and the higher
+  loads for its island, never more than that, and changes no other island's.
 
-These are only tested:
+Where the proofs stop:
 
-- That each downstroke is passed to the weather, and how much it lifts.
-- How clouds drift, how near they have to be to touch, when they rain, and what their drafts do to
-  her. So is the height of the ground. The claims above take those as the code works them out.
-- That the day always ends, that the forecast comes true, and which stars a flight earns.
+- They say nothing of a tick that panics. The tests fly whole days on generated islands, in any wind,
+  and have met none.
+- They cover the rules, and not what's drawn. On the page, the compiler checks only that nothing is
+  saved except by adding a score or muting.
+- They take the tuning as the code has it, and it's only tested: how much mist is enough and how high
+  it lies, a cloud's exact width and speed, the reach of her wake, how long settling, brewing and
+  scrambling last, how often a storm drops a unit, and how fast she climbs, sinks and rests.
+
+These too are only tested:
+
+- Which ground is on each strip, how high it is, and where the nest is.
+- The dotted line of her glide, the hints, the cues for sounds, and how the report divides the rain
+  among orchards, hay and elsewhere.
 - That each island can be won. The tests fly a recorded three-star flight on each, which the page
   can also play back. A search that isn't in this project found those flights, so a change to the
   rules or to an island needs new ones.
-- The page. Its tests use the keys, the mouse and touch, read back the gauges, the report and the
-  saved scores, and check pixels of the bird, a cloud and the map's beats and rain.
+- The page: that it passes on the keys, the mouse and touch, runs the day to its end, renews the
+  forecast, and saves the player's own flight under its own island and never a recording. Its tests
+  read back the gauges, the report and the saved scores, and check pixels of the bird, a cloud and
+  the map's beats and rain.
 
 The rest of the picture has only been looked at. The tests run the sound's code, but nobody has
 listened to it.
