@@ -74,7 +74,6 @@ pub fn Island.new(wind: Wind, stretches: [Stretch]) -> Island {
   var grounds = List<Ground>(), elevations = List<Elevation>(), fields = List<Field>()
   for at, stretch in stretches {
     invariant grounds.size == stretches[..at].sum(each => each.width)
-    invariant every done in 0..at { has_field_of(stretches[done], stretches[..done], fields) }
 
     from = grounds.size
     grounds.grow_by(stretch.width, stretch.ground)

@@ -122,6 +122,8 @@ pub fn Weather.advance(edit self) {
     invariant @landed.sum() >= old @landed.sum()
     invariant @landed.sum() + drifted.sum(cloud => cloud.water)
       == old @landed.sum() + @clouds[..at].sum(cloud => cloud.water)
+
+    // The clouds so far have rained on their own strips, and gone no further than they may.
     invariant every strip in 0..ring.strip_count {
       @landed[strip] == old @landed[strip] + drops_on(strip, @clouds[..at])
     }
