@@ -55,12 +55,14 @@ These are proved, for any island and any play:
   she is grounded just when she has lost her three plumes, and stays so. Hitting the ground costs a
   plume, unless she's still scrambling from the last one that she lost.
 - She is never below the ground, and she begins a beat just when she's asked, is between beats and
-  can pay for it. She meets a downdraft just under a raining cloud, and an updraft just under any
-  other that has settled.
+  can pay for it. The air that she meets sinks under a raining cloud, rises under any other that has
+  settled, and is still everywhere else.
 - **The day always ends,** with her home or grounded and no storm left.
 - The forecast stays the same until she lifts more water, and at the day's end it's the real weather.
-- A flight earns its stars just for getting home, for four fifths of the loads, and for every orchard
-  having had enough and all the hay none.
+- A flight earns each star exactly when it should: one if she's home, one for four fifths of the
+  loads, and one if every orchard has had enough and all the hay none.
+- The record that the map is drawn from has every downstroke, at its own place and on its own circuit.
+  The report's counts of beats, of water lifted and of water still in the sky are right.
 - A score is worked out only from a finished day. Adding it keeps the higher stars and the higher
   loads for its island, never more than that, and changes no other island's.
 
@@ -68,6 +70,8 @@ Where the proofs stop:
 
 - They say nothing of a tick that panics. The tests fly whole days on generated islands, in any wind,
   and have met none.
+- In a tick when clouds merge or one rains itself out, the claim on where the clouds end up is only a
+  bound: a tick's drift, and six and a half strips for each cloud that's gone.
 - They cover the rules, and not what's drawn. On the page, the compiler checks only that nothing is
   saved except by adding a score or muting.
 - They take the tuning as the code has it, and it's only tested: how much mist is enough and how high

@@ -70,6 +70,7 @@ pub fn Bird.fly(edit self, wants_beat: Bool, draft: Draft, ground: Elevation) {
   spec lift = if old @wing + 1 == downstroke_tick { downstroke_lift } else { 0 }
   spec free_climb = old @climb + (glide_climb(draft) - old @climb) / 7 + lift
   spec is_scrape = old @height + free_climb < ground and old @scramble <= 1
+  claim @height == min(max(old @height + free_climb, ground), ceiling)
   claim @plumes == (if is_scrape { max(old @plumes - 1, 0) } else { old @plumes })
   claim @scramble == (if is_scrape { scramble_ticks } else { max(old @scramble - 1, 0) })
 

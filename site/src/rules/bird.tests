@@ -49,3 +49,11 @@ test "a scrape costs another plume once a second and a half has passed since the
   bird.fly(false, :still, 7000)
   expect bird.plumes == plumes
 }
+
+test "a scrape throws her back into the air" {
+  var bird = Bird { height: 0 }
+  bird.fly(false, :still, 0)
+
+  // She leaves the ground at 300 a tick, which then eases a seventh of the way to -36.
+  expect bird.plumes == 2 and after(1, bird, false).height == 252
+}

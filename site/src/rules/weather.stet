@@ -56,7 +56,7 @@ pub fn Weather.beat(edit self, place: Place, height: Int) -> Int {
     @mist[strip] == old @mist[strip] - (if strip == beneath { result } else { 0 })
   }
 
-  claim @landed == old @landed and @total == old @total
+  claim @landed == old @landed and @total == old @total and @wind == old @wind
 
   // The water goes to one cloud, by the beat. That's a new one just when none was in her wake.
   spec is_sky_clear = every each in old @clouds { not each.is_in_wake_of(place) }
@@ -96,7 +96,7 @@ pub spec fn Weather.most_stormy_ticks(self) -> Int {
 // In a tick the clouds rain, drift and merge.
 pub fn Weather.advance(edit self) {
   // Left to itself, the weather never makes a cloud.
-  claim @mist == old @mist and @total == old @total
+  claim @mist == old @mist and @total == old @total and @wind == old @wind
   claim @clouds.size <= old @clouds.size and @water_aloft() <= old @water_aloft()
 
   // Rain lands on the strip that's under the cloud it fell from, and nowhere else.
