@@ -173,3 +173,15 @@ test "rain on the hay is foretold, and spoils no more stacks than there are" {
   expect tab.texts(css(".total")) == ["10 of 64 loads harvested"]
   expect tab.is_visible("0 fell on orchards, 12 on hay and 2 elsewhere.")
 }
+
+test "a flight keeps its score, with the rain still to come, if the player doesn't wait for it" {
+  set_time_limit(120s)
+  tab = open_on_the_nest()
+  raise_a_storm(tab)
+  tab.set_frame_rate(4)
+  expect becomes_true(20s, () => tab.is_visible("She's down."))
+  expect tab.texts(css(".fields li:nth-child(1) span")) == ["0 of 24", "10 due"]
+  tab.press("r")
+  tab.reload()
+  expect tab.texts(css("nav small")) == ["20 loads"]
+}
