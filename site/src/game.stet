@@ -1,5 +1,6 @@
 // The state of the game, and all the ways in which it changes.
 import ./rules/flight { Flight }
+import ./rules/harvest { Harvest }
 import ./rules/levels { Level }
 import ./rules/outlook
 import ./rules/recordings
@@ -42,6 +43,13 @@ var held = Set<Text>()
 // A tap can begin and end between two ticks, or during a beat, so it's kept until she can answer
 // it.
 var is_tap_waiting = false
+
+// From the moment that the player's flight ends, nothing that it has earned can be lost.
+tested claim if not @is_replay and @today.status != :flying {
+  saved.best_scores.on(@level) is some(best)
+    and best.loads >= Harvest(@level.island(), @forecast).loads()
+    and (best.stars > 0 or @today.status != :home)
+}
 
 pub fn begin(chosen: Level) { open(chosen, Flight(chosen.island()), :perched) }
 
