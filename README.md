@@ -30,7 +30,7 @@ too. P pauses, R starts over and M mutes.
 - A unit of rain ripens one load of fruit until an orchard has had enough, or spoils one of a
   hayfield's ten loads. Storms rain themselves out after she lands, and that rain counts.
 - There's a star for getting home, one for four fifths of the loads and one for all of them. The
-  best for each island is kept in the browser, once the day has reached its harvest.
+  best for each island is kept in the browser as soon as she's down, with the rain that's to come.
 
 ## The rules that it keeps
 
@@ -63,8 +63,9 @@ These are proved, for any island and any play:
   loads, and one if every orchard has had enough and all the hay none.
 - The record that the map is drawn from has every downstroke, at its own place and on its own circuit.
   The report's counts of beats, of water lifted and of water still in the sky are right.
-- A score is worked out only from a finished day. Adding it keeps the higher stars and the higher
-  loads for its island, never more than that, and changes no other island's.
+- A score is worked out only from a finished day. Running the day ahead once she's down gives the
+  forecast's weather, and leaves her home or grounded as she was. Adding a score keeps the higher
+  stars and the higher loads for its island, never more than that, and changes no other island's.
 
 Where the proofs stop:
 
@@ -87,9 +88,9 @@ These too are only tested:
   can also play back. A search that isn't in this project found those flights, so a change to the
   rules or to an island needs new ones.
 - The page: that it passes on the keys, the mouse and touch, runs the day to its end, renews the
-  forecast, and saves the player's own flight under its own island and never a recording. Its tests
-  read back the gauges, the report and the saved scores, and check pixels of the bird, a cloud and
-  the map's beats and rain.
+  forecast, and saves the player's own flight as it ends, under its own island, and never a
+  recording. Its tests read back the gauges, the report and the saved scores, and check pixels of
+  the bird, a cloud and the map's beats and rain.
 
 The rest of the picture has only been looked at. The tests run the sound's code, but nobody has
 listened to it.

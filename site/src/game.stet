@@ -108,11 +108,17 @@ pub fn pass_time(seconds: F64) {
     }
     :flying => {
       run_ticks(seconds)
-      if @today.status != :flying { @phase = :evening }
+      if @today.status != :flying { end_flight() }
     }
     :evening => pass_evening(seconds)
     :perched | :harvest => return
   }
+}
+
+// The harvest is settled once she's down, and the player may not stay to see it.
+fn end_flight() {
+  @phase = :evening
+  if not @is_replay { saved.add_score(@level, outlook.at_harvest(@today)) }
 }
 
 // An early fall leaves more of the day to get through.
@@ -120,9 +126,7 @@ fn pass_evening(seconds: F64) {
   @evening_seconds += seconds
   haste = if @today.status == :home { 9.0 } else { 27.0 }
   run_ticks(if @evening_seconds < landing_seconds { seconds } else { haste * seconds })
-  if not @today.is_over() or @evening_seconds < shortest_evening_seconds { return }
-  @phase = :harvest
-  if not @is_replay { saved.add_score(@level, @today) }
+  if @today.is_over() and @evening_seconds >= shortest_evening_seconds { @phase = :harvest }
 }
 
 fn run_ticks(seconds: F64) {

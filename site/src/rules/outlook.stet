@@ -42,6 +42,23 @@ pub fn the_forecast_holds(today: Flight, wants_beat: Bool) -> Bool {
   has_lifted or forecast(later) == forecast(today)
 }
 
+// The day as it will be when it's over. Once she's down, nothing that the player does changes that.
+pub fn at_harvest(today: Flight) -> Flight {
+  require today.status != :flying
+  claim result.is_over() and result.status == today.status and result.island == today.island
+  claim result.weather == forecast(today)
+
+  var later = today
+  while not later.is_over() {
+    invariant later.status == today.status and later.island == today.island
+    invariant left_alone(later.weather, later.ticks) == left_alone(today.weather, today.ticks)
+
+    later.advance(false)
+  }
+
+  later
+}
+
 pub data Waypoint { place: Place, height: Int, is_scrape: Bool }
 
 // Where a glide would take her in each coming tick, up to the first scrape or the end of her
