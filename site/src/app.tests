@@ -103,6 +103,15 @@ test "the key that paused her also lets her fly on" {
   expect not tab.is_visible("Paused")
 }
 
+test "holding Escape until it repeats leaves her paused" {
+  tab = open_on_the_nest()
+  hold(tab, 300ms)
+  tab.key_down("escape")
+  tab.key_repeat("escape")
+  tab.key_up("escape")
+  expect tab.is_visible("Paused")
+}
+
 test "leaving the tab pauses her" {
   tab = open_on_the_nest()
   hold(tab, 300ms)
