@@ -112,6 +112,32 @@ test "holding Escape until it repeats leaves her paused" {
   expect tab.is_visible("Paused")
 }
 
+test "a key that was down when she paused can't end the pause, however long it's held" {
+  key = each("p", "escape", "enter", "space", "up")
+  tab = open_on_the_nest()
+  tab.focus("Pause")
+  tab.key_down(key)
+  if key is "space" | "up" { tab.click("Pause") }
+  for _ in 0..3 {
+    tab.key_repeat(key)
+    expect tab.is_visible("Paused")
+  }
+
+  tab.key_up(key)
+  expect tab.is_visible("Paused")
+
+  // Pressed afresh, it does.
+  tab.press(key)
+  expect tab.is_visible("Paused") == (key == "up")
+}
+
+test "the browser's own shortcuts don't end a pause" {
+  tab = open_on_the_nest()
+  tab.press("p")
+  tab.press(each("ctrl+p", "meta+p", "alt+p"))
+  expect tab.is_visible("Paused")
+}
+
 test "leaving the tab pauses her" {
   tab = open_on_the_nest()
   hold(tab, 300ms)
