@@ -1,14 +1,24 @@
 import widgets/dialog
+import widgets/shortcuts { Command }
 import ./game
 import ./help
 
 // The dialog keeps its keys from the page, so it has to hear P for itself.
+const commands = [Command { id: true, label: "Fly on", keys: "p" }]
+
+var listener = shortcuts.Listener()
+
+fn key_down(event: KeyEvent) {
+  if event.repeat {
+    // A key that's still down from the flight mustn't close the dialog or press its button.
+    if event.key is "Escape" | "Enter" | " " { event.prevent_default() }
+  } else if @listener.press(event, commands) is not none {
+    game.resume()
+  }
+}
+
 pub view PauseDialog() {
-  <dialog.Dialog
-    aria-label="Paused"
-    on.close={game.resume()}
-    on.keydown={if event.key is "p" | "P" and not event.repeat { game.resume() }}
-  >
+  <dialog.Dialog aria-label="Paused" on.close={game.resume()} on.keydown={key_down(event)}>
     <h2>"Paused"</h2>
     <div class="row">
       <button class="primary" autofocus on.click={game.resume()}>"Fly on"</button>
