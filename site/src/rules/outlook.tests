@@ -1,6 +1,8 @@
 import ./cloud { Draft }
 import ./helpers { back_under_her_cloud, keeps_clear, sample_island }
 import ./island
+import ./levels { Level }
+import ./recordings
 
 type Tick = Int where 0 <= it <= 2880
 
@@ -43,4 +45,13 @@ test "the glide path goes no further than the nest at dusk" {
   var today = Flight(sample_island())
   while today.ticks < 2875 { today.advance(keeps_clear(today)) }
   expect glide_path(today, 50).map(waypoint => waypoint.place) == [1600, 1700, 1800, 1900, 2000]
+}
+
+test "the glide path warns of a scrape that only comes of how the clouds are about to change" {
+  var today = Flight(Level.haymaker.island())
+  while today.ticks < 879 { today.advance(recordings.wants_beat(:haymaker, today)) }
+  path = glide_path(today, 66)
+  for _ in 0..66 { today.advance(false) }
+  expect today.bird.plumes == 2
+  expect path.any(waypoint => waypoint.is_scrape)
 }
