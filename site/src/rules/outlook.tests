@@ -1,5 +1,6 @@
+import random
 import ./cloud { Draft }
-import ./helpers { back_under_her_cloud, keeps_clear, sample_island }
+import ./helpers { back_under_her_cloud, keeps_clear, random_stretches, sample_island }
 import ./island
 import ./levels { Level }
 import ./recordings
@@ -54,4 +55,24 @@ test "the glide path warns of a scrape that only comes of how the clouds are abo
   for _ in 0..66 { today.advance(false) }
   expect today.bird.plumes == 2
   expect path.any(waypoint => waypoint.is_scrape)
+}
+
+// The player glides for two seconds at a time, letting go at any point of a wingbeat.
+test "on any island, letting go takes her along the glide path, and no plume is lost unwarned" (
+  wind: island.Wind,
+  seed: u16,
+) {
+  var rng = random.new(seed), today = Flight(island.Island(wind, random_stretches(seed)))
+  while today.status == :flying {
+    (path, plumes) = (glide_path(today, 60), today.bird.plumes)
+    var flown = List<Waypoint>()
+    while flown.size < 60 and today.status == :flying and today.bird.plumes == plumes {
+      today.advance(false)
+      is_scrape = today.bird.plumes < plumes
+      flown.push(Waypoint { place: today.place, height: today.bird.height, is_scrape })
+    }
+
+    expect path == flown
+    for _ in 0..20 + rng.below(40) { today.advance(true) }
+  }
 }
