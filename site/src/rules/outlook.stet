@@ -1,5 +1,4 @@
 // What will happen if she doesn't beat again. The page shows it, so that the player can plan.
-import ./bird
 import ./flight { Flight }
 import ./ring { Place }
 import ./weather { Weather }
@@ -62,15 +61,13 @@ pub fn at_harvest(today: Flight) -> Flight {
 pub data Waypoint { place: Place, height: Int, is_scrape: Bool }
 
 // Where a glide would take her in each coming tick, up to the first scrape or the end of her
-// flight. It takes the clouds to stay where they are, which is nearly true for a few seconds.
+// flight. The whole day is run ahead, since a cloud may drift over her or break in that time.
 pub fn glide_path(today: Flight, ticks: Int) -> List<Waypoint> {
-  var glider = today.bird, place = today.place, path = List<Waypoint>()
-  for _ in 0..min(ticks, flight.dusk - today.ticks) {
-    place = ring.wrap(place + bird.speed)
-    plumes = glider.plumes
-    glider.fly(false, today.weather.draft_at(place), today.island.elevation_at(place))
-    path.push(Waypoint { place, height: glider.height, is_scrape: glider.plumes < plumes })
-    if glider.plumes < plumes { break }
+  var later = today, path = List<Waypoint>()
+  while path.size < ticks and later.status == :flying and later.bird.plumes == today.bird.plumes {
+    later.advance(false)
+    is_scrape = later.bird.plumes < today.bird.plumes
+    path.push(Waypoint { place: later.place, height: later.bird.height, is_scrape })
   }
 
   path
