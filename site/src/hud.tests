@@ -62,3 +62,11 @@ test "as a storm of 10 rains, what's due goes down by as much as what has landed
   shown = tab.texts(vale)
   expect [1, 2, 3, 4, 5, 6, 7].any(landed => shown == ["{landed} of 24", "{10 - landed} due"])
 }
+
+test "on a phone that's held sideways, the gauges stay below the valleys that she flies over" {
+  tab = open_on_the_nest(island: "Dry Teeth")
+  tab.resize(667, 320)
+
+  // The valley floor beneath her is drawn 232 pixels down.
+  expect tab.bounding_box(css(".hud footer")).y > 232.0
+}
