@@ -1,5 +1,9 @@
-import test_tabs { becomes_true, css, wait }
+import test_tabs { BoundingBox, becomes_true, css, wait }
 import ./player { hold, open_on_the_nest, raise_a_storm, strength }
+import ./rules/bird
+import ./scene/camera { Camera }
+import ./scene/framing { Framing }
+import ./scene/space
 
 with test_tabs
 
@@ -69,4 +73,40 @@ test "on a phone that's held sideways, the gauges stay below the valleys that sh
 
   // The valley floor beneath her is drawn 232 pixels down.
   expect tab.bounding_box(css(".hud footer")).y > 232.0
+}
+
+// The part of the window that she can be in, from the valley floor up to her ceiling.
+fn her_airspace(width: Int, height: Int) -> BoundingBox {
+  camera = Camera(Framing.chase.shot(F64(width), F64(height)), 0.0, F64(width), F64(height))
+  top_left = camera.project(space.on_ring(-4000.0, height: F64(bird.ceiling)))
+  floor = camera.project(space.on_ring(0.0))
+  BoundingBox {
+    x: top_left.x,
+    y: top_left.y,
+    width: 2.0 * (floor.x - top_left.x),
+    height: floor.y - top_left.y,
+  }
+}
+
+// The first island has the hints, and the last has the most fields.
+test "on any screen, no gauge or hint covers her or the way ahead, and each can be read" {
+  set_time_limit(120s)
+  tab = open_on_the_nest(island: each("Pippin Isle", "Dry Teeth"))
+  tab.press("space")
+  wait(3500ms)
+  hold(tab, 2300ms)
+  expect tab.count(css(".due")) > 0
+  upright = [(320, 568), (360, 640), (375, 550), (390, 844), (600, 700), (768, 1024)]
+  sideways = [(568, 300), (640, 400), (667, 320), (700, 600), (740, 300), (844, 340), (1280, 600)]
+  for (width, height) in upright[..] + sideways {
+    tab.resize(width, height)
+    for box in tab.bounding_boxes(css(".hud :is(hgroup, .controls, .prompt, .tile)")) {
+      expect not box.overlaps(her_airspace(width, height))
+      expect box.x >= 0.0 and box.x + box.width <= F64(width)
+    }
+
+    for at in 1..=tab.count(css(".fields li")) {
+      expect not tab.overflows_horizontally(css(".fields li:nth-child({at})"))
+    }
+  }
 }
