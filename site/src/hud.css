@@ -119,10 +119,24 @@ footer {
   .prompt { font-size: 0.85rem }
 }
 
-@media (width < 46rem) {
+/* An upright phone has room to stack things above and below the island. */
+@media (width < 46rem) and (orientation: portrait) {
   .prompt { position: static; translate: none; align-self: center; max-width: 100% }
   footer { flex-direction: column; gap: 0.35rem }
   .condition { display: flex; justify-content: center }
   .fields { flex-wrap: wrap; justify-content: center }
   .fields li { width: calc((100% - 0.7rem) / 3) }
+}
+
+/* Held sideways it has none, so they keep to one row at the top and one at the bottom. */
+@media (width < 46rem) and (orientation: landscape) {
+  .controls { flex-wrap: wrap-reverse; justify-content: end; max-width: 8rem }
+  .prompt { top: 0.5rem; max-width: calc(100% - 21rem); padding: 0.4rem 0.8rem; font-size: 0.75rem }
+  .prompt strong { font-size: 0.85rem }
+  footer { gap: 0.25rem }
+  .tile { padding: 0.3rem 0.35rem; font-size: 0.66rem }
+  .condition { grid-template-columns: auto }
+  .condition > span { display: none }
+  .strength { gap: 2px }
+  .strength i { width: 5px; height: 14px }
 }

@@ -93,7 +93,7 @@ test "on any screen, no gauge or hint covers her or the way ahead, and each can 
   set_time_limit(120s)
   tab = open_on_the_nest(island: each("Pippin Isle", "Dry Teeth"))
   tab.press("space")
-  wait(3500ms)
+  wait(3100ms)
   hold(tab, 2300ms)
   expect tab.count(css(".due")) > 0
   upright = [(320, 568), (360, 640), (375, 550), (390, 844), (600, 700), (768, 1024)]
