@@ -1,3 +1,5 @@
+import ../rules/helpers { sample_island }
+import ../rules/island { Wind }
 import ../rules/levels { Level }
 import ../rules/recordings
 import ../rules/ring
@@ -20,4 +22,30 @@ test "in a hurried evening, a gale's rain is drawn within half a strip of where 
   }
 
   expect misses(scene)[0] < 500
+}
+
+type FrameRate = Int where 4 <= it <= 144
+type Haste = Int where 1 <= it <= 30
+
+test "in any wind, and at any pace, rain is drawn within half a strip of where it lands" (
+  wind: Wind,
+  frame_rate: FrameRate,
+  haste: Haste,
+) {
+  var today = Flight(sample_island(wind: wind)), tick_share = 0.0, rainy_frames = 0
+  var scene = Scene(today, :wide, 1280.0, 800.0)
+  while today.ticks < 180 { today.advance(today.ticks >= 80) }
+  while today.weather.has_storm() {
+    tick_share += F64(haste * flight.ticks_per_second) / F64(frame_rate)
+    while tick_share >= 1.0 {
+      tick_share -= 1.0
+      today.advance(false)
+    }
+
+    scene.follow(today, tick_share, 1.0 / F64(frame_rate))
+    expect misses(scene).all(miss => miss < 500)
+    rainy_frames += misses(scene).size
+  }
+
+  expect rainy_frames > 0
 }
