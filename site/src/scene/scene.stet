@@ -26,6 +26,8 @@ pub type Scene {
   camera: Camera,
   billows: List<Billow> = [],
   seconds: F64 = 0.0,
+  // The time by the day's own clock, which runs fast in the evening.
+  day_seconds: F64 = 0.0,
   tick_share: F64 = 0.0,
   // How far the picture has turned into the map, from 0 to 1.
   charted: F64 = 0.0,
@@ -47,7 +49,11 @@ pub fn Scene.start_over(edit self, today: Flight) {
 pub fn Scene.follow(edit self, today: Flight, tick_share: F64, elapsed: F64) {
   @seconds += elapsed
   @tick_share = tick_share
-  billow.follow(edit @billows, today.weather.clouds, elapsed)
+
+  // A billow has to keep up with a hurried day, or its rain would be drawn on the wrong field.
+  day_seconds = (F64(today.ticks) + tick_share) / F64(flight.ticks_per_second)
+  billow.follow(edit @billows, today.weather.clouds, max(elapsed, day_seconds - @day_seconds))
+  @day_seconds = day_seconds
   @flyer.follow(today, tick_share, elapsed)
 }
 
