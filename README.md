@@ -43,7 +43,10 @@ These are proved, for any island and any play:
 - **A cloud is where the beat was.** With no cloud in her wake, a new one forms at the very place of
   the beat. Otherwise the water joins a cloud, which ends up within six and a half strips of the
   beat for each cloud that it took in. After that a cloud moves only by drifting downwind, no faster
-  than the wind, or by merging. Two clouds merge on the shorter way between them, where they balance.
+  than the wind, or by merging. In a tick when no two drift into each other, none merge. Two clouds
+  merge on the shorter way between them, where they balance.
+- A cloud starts to brew just when it holds 10 units. It gets older with every tick, and merging
+  never makes it younger.
 - **Water is counted in whole units, and is kept.** Mist, clouds and landed rain always add up to
   the mist that there was at dawn. A merged cloud holds the water of both, and no two clouds are
   left touching.
@@ -62,7 +65,8 @@ These are proved, for any island and any play:
 - A flight earns each star exactly when it should: one if she's home, one for four fifths of the
   loads, and one if every orchard has had enough and all the hay none.
 - The record that the map is drawn from has every downstroke, at its own place and on its own circuit.
-  The report's counts of beats, of water lifted and of water still in the sky are right.
+  The report's counts of beats, of water lifted, of rain on orchards, on hay and elsewhere, and of
+  water still in the sky are right.
 - A score is worked out only from a finished day. Running the day ahead once she's down gives the
   forecast's weather, and leaves her home or grounded as she was. Adding a score keeps the higher
   stars and the higher loads for its island, never more than that, and changes no other island's.
@@ -71,8 +75,8 @@ Where the proofs stop:
 
 - They say nothing of a tick that panics. The tests fly whole days on generated islands, in any wind,
   and have met none.
-- In a tick when clouds merge or one rains itself out, the claim on where the clouds end up is only a
-  bound: a tick's drift, and six and a half strips for each cloud that's gone.
+- In a tick when clouds merge, the claim on where the clouds end up is only a bound: a tick's drift,
+  and six and a half strips for each cloud that's gone.
 - They cover the rules, and not what's drawn. On the page, the compiler checks only that nothing is
   saved except by adding a score or muting.
 - They take the tuning as the code has it, and it's only tested: how much mist is enough and how high
@@ -82,15 +86,16 @@ Where the proofs stop:
 These too are only tested:
 
 - Which ground is on each strip, how high it is, and where the nest is.
-- The dotted line of her glide, the hints, the cues for sounds, and how the report divides the rain
-  among orchards, hay and elsewhere.
+- That a glide follows its dotted line, that rain is drawn where it lands, the hints, and the cues
+  for sounds.
 - That each island can be won. The tests fly a recorded three-star flight on each, which the page
   can also play back. A search that isn't in this project found those flights, so a change to the
   rules or to an island needs new ones.
 - The page: that it passes on the keys, the mouse and touch, runs the day to its end, renews the
   forecast, and saves the player's own flight as it ends, under its own island, and never a
   recording. Its tests read back the gauges, the report and the saved scores, and check pixels of
-  the bird, a cloud and the map's beats and rain.
+  the bird, a cloud and the map's beats and rain. They check too that a held key can't end a pause,
+  and that on thirteen sizes of screen the gauges and hints leave her in sight.
 
 The rest of the picture has only been looked at. The tests run the sound's code, but nobody has
 listened to it.

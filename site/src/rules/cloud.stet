@@ -73,6 +73,12 @@ pub fn Cloud.after_tick(self, wind: Wind) -> Cloud? {
   spec lost = @water - (result?.water else 0)
   claim lost == 0 or (lost == 1 and @storm_age >= brewing_ticks)
 
+  // Every cloud gets older, so it settles in time, and none starts to brew with less than 10 units.
+  spec is_storm = @storm_age > 0 or @water >= 10
+  claim if result is some(later) {
+    later.age == @age + 1 and later.storm_age == (if is_storm { @storm_age + 1 } else { 0 })
+  }
+
   water = @water - (if @is_dropping() { 1 } else { 0 })
   if water == 0 { return none }
   Cloud {
@@ -87,6 +93,9 @@ pub fn Cloud.after_tick(self, wind: Wind) -> Cloud? {
 // Two clouds become one at the center of their weight. It's as far along as the older of them was.
 pub fn merge(a: Cloud, b: Cloud) -> Cloud {
   claim result.water == a.water + b.water
+
+  // Feeding a cloud never takes away its updraft.
+  claim result.age >= a.age and result.age >= b.age
 
   // It lies on the shorter way between the two, where they balance, to the nearest whole place.
   spec from_a = ring.between(a.place, result.place)
@@ -145,9 +154,15 @@ pub fn gather(edit clouds: List<Cloud>, arrival: Cloud) {
   claim if are_apart(old clouds) { are_apart(clouds) }
   claim has_grown_at(arrival.place, old clouds, clouds)
 
-  // Only clouds that touch are merged.
+  // It merges just when it touches a cloud.
   claim (clouds.size > old clouds.size) == every other in old clouds { not other.touches(arrival) }
   claim if clouds.size > old clouds.size { clouds == old clouds + [arrival] }
+
+  // However it grows, it takes in no cloud that's far away.
+  claim every other in old clouds {
+    clouds.has(other)
+      or ring.between(arrival.place, other.place) <= 6500 * (old clouds.size + 1 - clouds.size)
+  }
 
   // Merging never sets a storm back.
   claim oldest_storm_age(clouds) == max(oldest_storm_age(old clouds), arrival.storm_age)

@@ -64,6 +64,7 @@ pub type Flight {
 pub fn Flight.new(island: Island) -> Flight {
   claim result.island == island and result.ticks == 0 and result.beats.is_empty()
   claim result.status == :flying and result.bird.plumes == 3
+  claim result.weather == Weather.at_dawn(island)
 
   bird = Bird.leaving(island.elevation_at(island.nest))
   Flight { island, weather: Weather.at_dawn(island), bird, place: island.nest }

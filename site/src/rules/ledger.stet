@@ -1,6 +1,7 @@
 // Where her effort went, and where the water that she lifted ended up.
 import ./flight { Flight }
 import ./harvest { Harvest }
+import ./island { Field }
 
 pub data Ledger {
   wet_beats: Int,
@@ -12,12 +13,20 @@ pub data Ledger {
   aloft: Int,
 }
 
+spec fn rain_on_fields(fields: [Field], today: Flight) -> Int {
+  fields.sum(field => today.weather.landed[field.from..field.to].sum())
+}
+
 pub fn Ledger.of(today: Flight) -> Ledger {
   claim result.wet_beats + result.dry_beats == today.beats.size
   claim result.on_orchards + result.on_hay + result.elsewhere + result.aloft == result.lifted
   claim result.dry_beats == today.beats.count(beat => beat.water <= 0)
   claim result.lifted == today.weather.total - today.weather.mist.sum()
   claim result.aloft == today.weather.water_aloft()
+  claim result.on_hay
+    == rain_on_fields(today.island.fields.filter(field => field.crop == :hay), today)
+  claim result.on_orchards
+    == rain_on_fields(today.island.fields.filter(field => field.crop != :hay), today)
 
   yields = Harvest(today.island, today.weather).yields
   on_orchards = yields.sum(each => if each.field.crop == :hay { 0 } else { each.rain })

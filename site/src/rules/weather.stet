@@ -85,6 +85,11 @@ spec fn is_near_any(moved: Cloud, clouds: [Cloud], merges: Int) -> Bool {
   }
 }
 
+// The clouds as they'd be a tick later, if none merged.
+spec fn left_to_drift(clouds: [Cloud], wind: Wind) -> [Cloud] {
+  clouds.filter_map(each => each.after_tick(wind))
+}
+
 // If she doesn't beat again, the storms are over within this many ticks. The oldest one's next drop
 // is known, and at worst each unit after that has to wait for a new storm to brew.
 pub spec fn Weather.most_stormy_ticks(self) -> Int {
@@ -113,6 +118,11 @@ pub fn Weather.advance(edit self) {
     every at, before in old @clouds { before.after_tick(@wind) == @clouds[at] }
   }
 
+  // Clouds that haven't drifted into each other stay apart, even as another rains itself out.
+  claim if cloud.are_apart(left_to_drift(old @clouds, @wind)) {
+    @clouds == left_to_drift(old @clouds, @wind)
+  }
+
   // No storm can hang in the sky for ever, however the clouds merge.
   claim if old @has_storm() { 0 <= @most_stormy_ticks() < old @most_stormy_ticks() }
 
@@ -131,6 +141,10 @@ pub fn Weather.advance(edit self) {
     invariant every moved in drifted { is_near_any(moved, @clouds, at - drifted.size) }
     invariant if drifted.size == at {
       every done in 0..at { @clouds[done].after_tick(@wind) == drifted[done] }
+    }
+
+    invariant if cloud.are_apart(left_to_drift(@clouds[..at], @wind)) {
+      drifted == left_to_drift(@clouds[..at], @wind)
     }
 
     // Either a drop has landed, or the oldest storm is a tick nearer to its next.
