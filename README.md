@@ -12,6 +12,18 @@ one has been tried only in Chromium.
     stet prove          # proves the claims
     stet release        # writes the site to site/dist
 
+## Questions for the owner
+
+The spec leaves these open.
+
+- **Which cloud should a beat feed, when two are in reach?** It feeds the one that formed or grew
+  last, even if she's right under the other, so now and then her water goes to a cloud several strips
+  away. It could feed the nearest, but Dry Teeth would then need a new recorded flight.
+- **Is she home if her third scrape is on the nest itself, at dusk?** She is, and gets the star,
+  though a tick earlier it would ground her. It could ground her there too.
+- **How still should the title be for someone who has asked for less motion?** Its flight stops,
+  but the rain, the lightning, the waves and the windmill go on. They could stop as well.
+
 ## How to play
 
 **Hold Space to beat her wings, and let go to glide.** The up arrow, the mouse and a finger work
@@ -43,10 +55,10 @@ These are proved, for any island and any play:
 - **A cloud is where the beat was.** With no cloud in her wake, a new one forms at the very place of
   the beat. Otherwise the water joins a cloud, which ends up within six and a half strips of the
   beat for each cloud that it took in. After that a cloud moves only by drifting downwind, no faster
-  than the wind, or by merging. In a tick when no two drift into each other, none merge. Two clouds
-  merge on the shorter way between them, where they balance.
-- A cloud starts to brew just when it holds 10 units. It gets older with every tick, and merging
-  never makes it younger.
+  than the wind, or by merging. Without a beat, none merge in a tick when no two drift together. Two
+  clouds merge on the shorter way between them, where they balance.
+- A fair cloud starts to brew by itself just when it holds 10 units or more. A cloud gets older with
+  every tick, and merging never makes it younger.
 - **Water is counted in whole units, and is kept.** Mist, clouds and landed rain always add up to
   the mist that there was at dawn. A merged cloud holds the water of both, and no two clouds are
   left touching.
