@@ -44,7 +44,7 @@ var held = Set<Text>()
 // it.
 var is_tap_waiting = false
 
-// From the moment that the player's flight ends, nothing that it has earned can be lost.
+// The player may leave as soon as she's down, so her loads and her homecoming are saved by then.
 tested claim if not @is_replay and @today.status != :flying {
   saved.best_scores.on(@level) is some(best)
     and best.loads >= Harvest(@level.island(), @forecast).loads()
