@@ -40,3 +40,13 @@ test "a beat feeds a cloud from up to 3,200 beyond its edge, even across the rin
   feed(edit clouds, Cloud { id: 1, place, water: 2 })
   expect clouds.size == count
 }
+
+test "a beat on a cloud's very edge feeds it, and one just outside feeds the one that grew last" {
+  (place, unfed, fed) = each((21640, (10, 15050), (10, 21272)), (21641, (8, 21641), (12, 15841)))
+  var clouds: List<Cloud> = [
+    Cloud { id: 0, place, water: 8 },
+    Cloud { id: 1, place: 15050, water: 10 },
+  ]
+  feed(edit clouds, Cloud { id: 2, place: 19800, water: 2 })
+  expect clouds.map(cloud => (cloud.water, Int(cloud.place))) == [unfed, fed]
+}

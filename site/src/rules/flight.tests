@@ -1,6 +1,7 @@
 import random
 import ./cloud { Draft }
 import ./helpers { flown, keeps_clear, random_stretches, sample_island }
+import ./levels { Level }
 
 test "if she never beats she is grounded on her first circuit, and no rain falls" {
   flight = flown(sample_island(), _ => false)
@@ -64,6 +65,19 @@ test "on her next circuit, a storm that she raised drags her down and a fair clo
   expect climbs.size > 20
   settled = climbs[climbs.size - 1]
   expect if draft == :down { settled < -90 } else { settled > 20 }
+}
+
+test "a beat under a cloud of 8 makes it a storm, though one that grew later is in reach" {
+  presses = [
+    0, 90, 105, 120, 165, 280, 305, 410, 440, 455, 485, 635, 665, 680, 700, 810, 825, 850, 865, 885,
+  ]
+  var flight = Flight(Level.pippin.island())
+  while flight.ticks < 888 { flight.advance(presses.has(flight.ticks)) }
+  expect flight.fresh_beat() is some(beat) and (beat.water, beat.place) == (2, 19800)
+  clouds = flight.weather.clouds.sorted_by(cloud => cloud.place)
+  expect clouds.map(cloud => (cloud.water, cloud.place))
+    == [(10, 15060), (10, 20995), (2, 27731), (12, 51770)]
+  expect clouds[1].storm_age == 1
 }
 
 // She has flown carefully until this tick, and is then on the ground with one plume and sinking.

@@ -1,3 +1,4 @@
+import ./flight { Flight }
 import ./harvest
 import ./helpers { flown }
 import ./recordings
@@ -7,6 +8,28 @@ test "every island's recorded flight earns three stars, without a scrape" {
   today = flown(level.island(), it => recordings.wants_beat(level, it))
   expect harvest.stars(today) == [:home, :good_harvest, :perfect_harvest]
   expect today.bird.plumes == 3
+}
+
+// A digit for each strip.
+table recorded_rain(level: Level) -> Str {
+  :pippin     => "000000000000000000000773331000000000000000000000000045433300000000000000"
+  :haymaker   => "000000000000000000043564200000000000000000000000000000000000000343433000"
+  :contrary   => "000000000001345696000000000000000000000000000000003233571000000000000000"
+  :long_carry => "000000000000000000000000001135334533320000000000000000000000336333360000"
+  :dry_teeth  => "000000000000000000187420000000000000000000000018920000000000000000000000"
+}
+
+test "every island's recorded flight drops the rain that it was recorded with" {
+  level = each(Level.all)
+  today = flown(level.island(), it => recordings.wants_beat(level, it))
+  expect today.weather.landed.map(units => "{units}").join("") == recorded_rain(level)
+}
+
+test "in Dry Teeth's recording, a beat that's under neither of two clouds feeds the farther" {
+  var today = Flight(Level.dry_teeth.island())
+  while today.ticks < 1148 { today.advance(recordings.wants_beat(:dry_teeth, today)) }
+  expect today.fresh_beat()?.place == 45800
+  expect today.weather.clouds.any(cloud => cloud.water == 10 and cloud.place == 43138)
 }
 
 test "no island's harvest is made perfect just by holding the key down, or good by leaving it" {
