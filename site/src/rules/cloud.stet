@@ -138,9 +138,31 @@ pub spec fn has_grown_at(place: Place, before: [Cloud], after: [Cloud]) -> Bool 
     and every at in 0..after.size - 1 { before.has(after[at]) }
 }
 
+// `fed` has become the last cloud, by taking in the puff and then any others that it touched.
+spec fn has_fed(fed: Cloud, puff: Cloud, before: [Cloud], after: [Cloud]) -> Bool {
+  after.last() is some(grown)
+    and not after.has(fed)
+    and grown.water >= fed.water + puff.water
+    and (after.size < before.size or grown == merge(fed, puff))
+}
+
+// Water that's lifted under a cloud ends up in that cloud, whatever its age or stage. Under none,
+// it goes to the last of those in her wake.
+pub spec fn has_fed_the_right_cloud(puff: Cloud, before: [Cloud], after: [Cloud]) -> Bool {
+  is_in_the_open = every each in before { not each.is_over(puff.place) }
+  every at, each in before {
+    is_last_in_wake = each.is_in_wake_of(puff.place)
+      and every later in at + 1..before.size { not before[later].is_in_wake_of(puff.place) }
+    if each.is_over(puff.place) or (is_in_the_open and is_last_in_wake) {
+      has_fed(each, puff, before, after)
+    }
+  }
+}
+
 // What she lifts is drawn into a cloud that's in her wake, so a run of beats grows one cloud.
 pub fn feed(edit clouds: List<Cloud>, puff: Cloud) {
   claim has_grown_at(puff.place, old clouds, clouds)
+  claim if are_apart(old clouds) { has_fed_the_right_cloud(puff, old clouds, clouds) }
 
   near = clouds.find_last_where(other => other.gap_to(puff.place) <= wake)
   fed = if near is some(at) { merge(clouds.remove(at), puff) } else { puff }
@@ -153,6 +175,7 @@ pub fn gather(edit clouds: List<Cloud>, arrival: Cloud) {
   claim clouds.size <= old clouds.size + 1
   claim if are_apart(old clouds) { are_apart(clouds) }
   claim has_grown_at(arrival.place, old clouds, clouds)
+  claim clouds.last() is some(last) and last.water >= arrival.water
 
   // It merges just when it touches a cloud.
   claim (clouds.size > old clouds.size) == every other in old clouds { not other.touches(arrival) }

@@ -66,6 +66,11 @@ pub fn Weather.beat(edit self, place: Place, height: Int) -> Int {
     @clouds == old @clouds + [Cloud { id: old @next_id, place, water: result }]
   }
 
+  claim if result > 0 {
+    puff = Cloud { id: old @next_id, place, water: result }
+    cloud.has_fed_the_right_cloud(puff, old @clouds, @clouds)
+  }
+
   strip = ring.strip_at(place)
   if @mist[strip] < enough_mist { return 0 }
   water = if height <= mist_top { low_scoop } else { high_scoop }
