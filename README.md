@@ -31,6 +31,10 @@ too. P pauses, R starts over and M mutes.
 
 - A downstroke over a lake or a marsh lifts 4 units of water from down in the mist, or 2 from above
   it. It needs at least 4 units of mist beneath it, and the mist doesn't come back that day.
+- If she's under a cloud, the water goes to that cloud, whether it's fair, brewing or raining. She's
+  under it wherever its draft would reach, its very edge included, even if it's too young to have a
+  draft. Under no cloud, the water goes to the one in reach that a beat formed or grew last, or
+  starts a new one if none is in reach.
 - Clouds drift with the wind, light ones faster, and merge when they touch. A cloud of 10 is a storm.
   It brews for 18 seconds, and then drops a unit a second from its middle. Drops on the ground show
   where they will land if she doesn't beat again.
@@ -57,6 +61,9 @@ These are proved, for any island and any play:
   beat for each cloud that it took in. After that a cloud moves only by drifting downwind, no faster
   than the wind, or by merging. Without a beat, none merge in a tick when no two drift together. Two
   clouds merge on the shorter way between them, where they balance.
+- **Water that she lifts under a cloud ends up in that cloud,** or in the one that it merges into.
+  Under no cloud, it goes to the latest of those in her wake. That the clouds stay in the order of
+  her beats as they drift and merge is only tested.
 - A fair cloud starts to brew by itself just when it holds 10 units or more. A cloud gets older with
   every tick, and merging never makes it younger.
 - **Water is counted in whole units, and is kept.** Mist, clouds and landed rain always add up to

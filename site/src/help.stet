@@ -11,7 +11,7 @@ pub view Rules() {
     </Rule>
     <Rule icon={icons.cloud} title="Beats over lakes and marshes make cloud.">
       "One lifts {weather.low_scoop} units of water from down in the mist, and {weather.high_scoop} "
-      "from above it. Dry ground gives none."
+      "from above it. Dry ground gives none. Under a cloud, the water goes to that cloud."
     </Rule>
     <Rule icon={icons.cloud_rain} title="A cloud of {cloud.storm_water} becomes a storm.">
       "It drifts on the wind, and is raining by the time she comes around. Drops on the ground show "

@@ -24,6 +24,7 @@ test "the rules can be read before flying" {
   tab = open_title()
   tab.click("How to fly")
   expect tab.is_visible("A cloud of 10 becomes a storm.")
+  expect tab.has_text(css(".rules"), "Under a cloud, the water goes to that cloud.")
   tab.click("Got it")
   expect not tab.is_visible("A cloud of 10 becomes a storm.")
 }

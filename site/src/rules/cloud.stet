@@ -159,13 +159,24 @@ pub spec fn has_fed_the_right_cloud(puff: Cloud, before: [Cloud], after: [Cloud]
   }
 }
 
-// What she lifts is drawn into a cloud that's in her wake, so a run of beats grows one cloud.
+// What she lifts goes to the cloud that she's under. Failing that it's drawn into the latest one
+// that's in her wake, so a run of beats grows one cloud.
 pub fn feed(edit clouds: List<Cloud>, puff: Cloud) {
   claim has_grown_at(puff.place, old clouds, clouds)
   claim if are_apart(old clouds) { has_fed_the_right_cloud(puff, old clouds, clouds) }
 
-  near = clouds.find_last_where(other => other.gap_to(puff.place) <= wake)
+  overhead = clouds.find_where(other => other.covers(puff.place))
+  near = overhead else clouds.find_last_where(other => other.gap_to(puff.place) <= wake)
+
+  // Two clouds that were both over her would be touching.
+  prove if are_apart(clouds) {
+    every at, each in clouds {
+      if each.is_over(puff.place) { near == at }
+    }
+  }
+
   fed = if near is some(at) { merge(clouds.remove(at), puff) } else { puff }
+  prove if are_apart(old clouds) and near is some(at) { not clouds.has((old clouds)[at]) }
   gather(edit clouds, fed)
 }
 
