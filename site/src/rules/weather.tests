@@ -77,3 +77,12 @@ test "two fair clouds that drift together can make a storm" {
   later = after(900, weather)
   expect later.clouds.map(cloud => cloud.water) == [10] and later.has_storm()
 }
+
+test "a light cloud that catches up with a heavy one merges where they balance, in either order" {
+  (heavy, light) =
+    (Cloud { id: 0, place: 20000, water: 12 }, Cloud { id: 1, place: 16315, water: 4 })
+  dawn = Weather.at_dawn(sample_island(wind: 12))
+  weather = Weather { ..dawn, clouds: each([heavy, light], [light, heavy]), total: dawn.total + 16 }
+  expect after(4, weather).clouds.map(cloud => cloud.place).sorted() == [16359, 20040]
+  expect after(5, weather).clouds.map(cloud => (cloud.water, cloud.place)) == [(16, 19130)]
+}
