@@ -59,11 +59,11 @@ These are proved, for any island and any play:
 - **A cloud is where the beat was.** With no cloud in her wake, a new one forms at the very place of
   the beat. Otherwise the water joins a cloud, which ends up within six and a half strips of the
   beat for each cloud that it took in. After that a cloud moves only by drifting downwind, no faster
-  than the wind, or by merging. Without a beat, none merge in a tick when no two drift together. Two
-  clouds merge on the shorter way between them, where they balance.
+  than the wind, or by merging. Without a beat, none merge in a tick when no two drift together.
+- **Clouds that touch merge where they balance,** on the shorter way between them, two at a time.
+  That holds after a beat and after they drift, however many merge in one tick.
 - **Water that she lifts under a cloud ends up in that cloud,** or in the one that it merges into.
-  Under no cloud, it goes to the latest of those in her wake. That the clouds stay in the order of
-  her beats as they drift and merge is only tested.
+  Under no cloud, it goes to the one in her wake that a beat formed or grew last.
 - A fair cloud starts to brew by itself just when it holds 10 units or more. A cloud gets older with
   every tick, and merging never makes it younger.
 - **Water is counted in whole units, and is kept.** Mist, clouds and landed rain always add up to
@@ -94,8 +94,7 @@ Where the proofs stop:
 
 - They say nothing of a tick that panics. The tests fly whole days on generated islands, in any wind,
   and have met none.
-- In a tick when clouds merge, the claim on where the clouds end up is only a bound: a tick's drift,
-  and six and a half strips for each cloud that's gone.
+- When three or more clouds touch at once, they don't say which two merge first.
 - They cover the rules, and not what's drawn. On the page, the compiler checks only that nothing is
   saved except by adding a score or muting.
 - They take the tuning as the code has it, and it's only tested: how much mist is enough and how high

@@ -1,6 +1,7 @@
 // A cloud stays fair for as long as it's small. Once it holds enough water it's a storm, which
 // brews for most of a circuit and then rains, a unit at a time, until nothing is left.
 import ./island { Wind }
+import ./merges { has_only_merged, is_one_merge }
 import ./ring { Place }
 
 pub const storm_water = 10
@@ -90,18 +91,21 @@ pub fn Cloud.after_tick(self, wind: Wind) -> Cloud? {
   }
 }
 
+// It holds the water of both, and lies on the shorter way between the two, where they balance, to
+// the nearest whole place.
+pub spec fn Cloud.balances(self, a: Cloud, b: Cloud) -> Bool {
+  (from_a, from_b) = (ring.between(a.place, @place), ring.between(b.place, @place))
+  @water == a.water + b.water
+    and from_a + from_b == ring.between(a.place, b.place)
+    and (from_a * a.water - from_b * b.water).abs() < @water
+}
+
 // Two clouds become one at the center of their weight. It's as far along as the older of them was.
 pub fn merge(a: Cloud, b: Cloud) -> Cloud {
-  claim result.water == a.water + b.water
+  claim result.balances(a, b)
 
   // Feeding a cloud never takes away its updraft.
   claim result.age >= a.age and result.age >= b.age
-
-  // It lies on the shorter way between the two, where they balance, to the nearest whole place.
-  spec from_a = ring.between(a.place, result.place)
-  spec from_b = ring.between(b.place, result.place)
-  claim from_a + from_b == ring.between(a.place, b.place)
-  claim (from_a * a.water - from_b * b.water).abs() < a.water + b.water
 
   water = a.water + b.water
   Cloud {
@@ -138,12 +142,12 @@ pub spec fn has_grown_at(place: Place, before: [Cloud], after: [Cloud]) -> Bool 
     and every at in 0..after.size - 1 { before.has(after[at]) }
 }
 
-// `fed` has become the last cloud, by taking in the puff and then any others that it touched.
-spec fn has_fed(fed: Cloud, puff: Cloud, before: [Cloud], after: [Cloud]) -> Bool {
+// The cloud at `fed` has become the last, by taking in the puff and then any that it touched.
+spec fn has_fed(fed: Int, puff: Cloud, before: [Cloud], after: [Cloud]) -> Bool {
   after.last() is some(grown)
-    and not after.has(fed)
-    and grown.water >= fed.water + puff.water
-    and (after.size < before.size or grown == merge(fed, puff))
+    and not after.has(before[fed])
+    and grown.water >= before[fed].water + puff.water
+    and has_only_merged(before[..fed] + before[fed + 1..] + [merge(before[fed], puff)], after)
 }
 
 // Water that's lifted under a cloud ends up in that cloud, whatever its age or stage. Under none,
@@ -154,7 +158,7 @@ pub spec fn has_fed_the_right_cloud(puff: Cloud, before: [Cloud], after: [Cloud]
     is_last_in_wake = each.is_in_wake_of(puff.place)
       and every later in at + 1..before.size { not before[later].is_in_wake_of(puff.place) }
     if each.is_over(puff.place) or (is_in_the_open and is_last_in_wake) {
-      has_fed(each, puff, before, after)
+      has_fed(at, puff, before, after)
     }
   }
 }
@@ -198,6 +202,12 @@ pub fn gather(edit clouds: List<Cloud>, arrival: Cloud) {
       or ring.between(arrival.place, other.place) <= 6500 * (old clouds.size + 1 - clouds.size)
   }
 
+  // Every merge is between two clouds that touch, and is where they balance. `sky` is the clouds as
+  // they were before this call's merges, or before earlier ones too.
+  claim every sky: List<Cloud> {
+    if has_only_merged(sky, old clouds + [arrival]) { has_only_merged(sky, clouds) }
+  }
+
   // Merging never sets a storm back.
   claim oldest_storm_age(clouds) == max(oldest_storm_age(old clouds), arrival.storm_age)
 
@@ -205,8 +215,13 @@ pub fn gather(edit clouds: List<Cloud>, arrival: Cloud) {
   while clouds.find_where(other => other.touches(grown)) is some(at) {
     invariant if are_apart(old clouds) { are_apart(clouds) }
     invariant clouds.size < old clouds.size or (clouds == old clouds and grown == arrival)
+    invariant every sky: List<Cloud> {
+      if has_only_merged(sky, old clouds + [arrival]) { has_only_merged(sky, clouds + [grown]) }
+    }
 
+    spec earlier = clouds + [grown]
     grown = merge(clouds.remove(at), grown)
+    prove is_one_merge(earlier, clouds + [grown], at, earlier.size - 1)
   }
 
   clouds.push(grown)

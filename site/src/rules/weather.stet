@@ -2,6 +2,7 @@
 // land as rain.
 import ./cloud { Cloud, Draft }
 import ./island { Island, Wind }
+import ./merges
 import ./ring { Place }
 
 // A wingbeat needs this much mist under it to make any cloud.
@@ -128,6 +129,9 @@ pub fn Weather.advance(edit self) {
     @clouds == left_to_drift(old @clouds, @wind)
   }
 
+  // Those that have drifted into each other merge where they balance, however many there are.
+  claim merges.has_only_merged(left_to_drift(old @clouds, @wind), @clouds)
+
   // No storm can hang in the sky for ever, however the clouds merge.
   claim if old @has_storm() { 0 <= @most_stormy_ticks() < old @most_stormy_ticks() }
 
@@ -152,6 +156,8 @@ pub fn Weather.advance(edit self) {
       drifted == left_to_drift(@clouds[..at], @wind)
     }
 
+    invariant merges.has_only_merged(left_to_drift(@clouds[..at], @wind), drifted)
+
     // Either a drop has landed, or the oldest storm is a tick nearer to its next.
     invariant @landed.sum() > old @landed.sum() or not @clouds[..at].any(it => it.is_dropping())
     invariant @landed.sum() > old @landed.sum()
@@ -160,7 +166,10 @@ pub fn Weather.advance(edit self) {
           + (if @clouds[..at].any(it => it.stage() != :fair) { 1 } else { 0 })
 
     if each.is_dropping() { @landed[ring.strip_at(each.place)] += 1 }
-    if each.after_tick(@wind) is some(moved) { cloud.gather(edit drifted, moved) }
+    if each.after_tick(@wind) is some(moved) {
+      proof merges.leave_a_later_cloud(left_to_drift(@clouds[..at], @wind), drifted, moved)
+      cloud.gather(edit drifted, moved)
+    }
   }
 
   @clouds = drifted
