@@ -1,4 +1,4 @@
-import test_tabs { BoundingBox, becomes_true, css, wait }
+import test_tabs { BoundingBox, BrowserTab, becomes_true, css, wait }
 import ./player { hold, open_on_the_nest, raise_a_storm, strength }
 import ./rules/bird
 import ./scene/camera { Camera }
@@ -109,4 +109,65 @@ test "on any screen, no gauge or hint covers her or the way ahead, and each can 
       expect not tab.overflows_horizontally(css(".fields li:nth-child({at})"))
     }
   }
+}
+
+// A count is written on a navy disc, which the dawn may have tinted.
+fn is_navy(tab: BrowserTab, x: Int, y: Int) -> Bool {
+  pixel = tab.color_at(css("canvas"), F64(x), F64(y))
+  pixel.r == 39 and 44 <= pixel.g <= 48 and 81 <= pixel.b <= 92
+}
+
+// The box around a disc, from one of its pixels. It errs on the large side, by up to two pixels.
+fn disc_around(tab: BrowserTab, x: Int, y: Int) -> BoundingBox {
+  var left = x, right = x, top = y, bottom = y
+  for column in max(x - 10, 0)..x + 44 by 2 {
+    for row in max(y - 36, 0)..y + 36 by 2 {
+      if not is_navy(tab, column, row) { continue }
+      (left, right) = (min(left, column), max(right, column))
+      (top, bottom) = (min(top, row), max(bottom, row))
+    }
+  }
+
+  BoundingBox {
+    x: F64(left - 2),
+    y: F64(top - 2),
+    width: F64(right - left + 4),
+    height: F64(bottom - top + 4),
+  }
+}
+
+// Looks for a count in the sky behind her, where the cloud that she's feeding is the only one.
+fn is_count_readable(tab: BrowserTab, width: Int, height: Int) -> Bool {
+  for x in 0..width / 2 by 5 {
+    for y in 0..height / 2 by 5 {
+      if not is_navy(tab, x, y) { continue }
+      disc = disc_around(tab, x, y)
+      is_whole = disc.x >= 0.0 and disc.y >= 0.0 and min(disc.width, disc.height) >= 24.0
+      covers = tab.bounding_boxes(css(".hud :is(hgroup, button, .prompt, .tile)"))
+      return is_whole and not covers.any(box => box.overlaps(disc))
+    }
+  }
+
+  false
+}
+
+// She lifts 2 units at each of 3.2, 3.7, 4.2, 4.7 and 5.2 seconds. This returns at 3.1.
+fn start_feeding(tab: BrowserTab) {
+  tab.tap(css("canvas"))
+  wait(1500ms)
+  tab.tap(css("canvas"))
+  wait(1600ms)
+  tab.finger_down(css("canvas"), 200.0, 200.0)
+}
+
+test "on a phone held either way, the count of the cloud that she's feeding can be read up to 10" {
+  set_time_limit(120s)
+  (width, height) = each((390, 800), (800, 390))
+  tab = open_on_the_nest()
+  tab.resize(width, height)
+  start_feeding(tab)
+  wait(1900ms)
+  expect tab.count(css(".due")) == 0 and is_count_readable(tab, width, height)
+  wait(700ms)
+  expect tab.texts(css(".due")) == ["10 due"] and is_count_readable(tab, width, height)
 }
