@@ -75,6 +75,14 @@ test "on a phone that's held sideways, the gauges stay below the valleys that sh
   expect tab.bounding_box(css(".hud footer")).y > 232.0
 }
 
+const upright: List<(Int, Int)> = [
+  (320, 568), (360, 640), (375, 550), (390, 800), (390, 844), (600, 700), (768, 1024),
+]
+
+const sideways: List<(Int, Int)> = [
+  (568, 300), (640, 400), (667, 320), (700, 600), (740, 300), (800, 390), (844, 340), (1280, 600),
+]
+
 // The part of the window that she can be in, from the valley floor up to her ceiling.
 fn her_airspace(width: Int, height: Int) -> BoundingBox {
   camera = Camera(Framing.chase.shot(F64(width), F64(height)), 0.0, F64(width), F64(height))
@@ -96,9 +104,7 @@ test "on any screen, no gauge or hint covers her or the way ahead, and each can 
   wait(3100ms)
   hold(tab, 2300ms)
   expect tab.count(css(".due")) > 0
-  upright = [(320, 568), (360, 640), (375, 550), (390, 844), (600, 700), (768, 1024)]
-  sideways = [(568, 300), (640, 400), (667, 320), (700, 600), (740, 300), (844, 340), (1280, 600)]
-  for (width, height) in upright[..] + sideways {
+  for (width, height) in upright + sideways {
     tab.resize(width, height)
     for box in tab.bounding_boxes(css(".hud :is(hgroup, .controls, .prompt, .tile)")) {
       expect not box.overlaps(her_airspace(width, height))
@@ -120,7 +126,7 @@ fn is_navy(tab: BrowserTab, x: Int, y: Int) -> Bool {
 // The box around a disc, from one of its pixels. It errs on the large side, by up to two pixels.
 fn disc_around(tab: BrowserTab, x: Int, y: Int) -> BoundingBox {
   var left = x, right = x, top = y, bottom = y
-  for column in max(x - 10, 0)..x + 44 by 2 {
+  for column in max(x - 20, 0)..x + 44 by 2 {
     for row in max(y - 36, 0)..y + 36 by 2 {
       if not is_navy(tab, column, row) { continue }
       (left, right) = (min(left, column), max(right, column))
@@ -138,8 +144,8 @@ fn disc_around(tab: BrowserTab, x: Int, y: Int) -> BoundingBox {
 
 // Looks for a count in the sky behind her, where the cloud that she's feeding is the only one.
 fn is_count_readable(tab: BrowserTab, width: Int, height: Int) -> Bool {
-  for x in 0..width / 2 by 5 {
-    for y in 0..height / 2 by 5 {
+  for x in 0..width / 2 by 7 {
+    for y in height / 8..height / 2 by 7 {
       if not is_navy(tab, x, y) { continue }
       disc = disc_around(tab, x, y)
       is_whole = disc.x >= 0.0 and disc.y >= 0.0 and min(disc.width, disc.height) >= 24.0
@@ -170,4 +176,23 @@ test "on a phone held either way, the count of the cloud that she's feeding can 
   expect tab.count(css(".due")) == 0 and is_count_readable(tab, width, height)
   wait(700ms)
   expect tab.texts(css(".due")) == ["10 due"] and is_count_readable(tab, width, height)
+}
+
+// The moments are just after the first beat, amid the run, and nearly a second after the last. A
+// pause holds each one while the window changes.
+test "on any screen, the count of the cloud that she has just fed is whole and uncovered" {
+  set_time_limit(300s)
+  tab = open_on_the_nest()
+  start_feeding(tab)
+  wait(each(200ms, 1900ms, 3000ms))
+  tab.press("p")
+  tab.set_frame_rate(4)
+  var unreadable = List<(Int, Int)>()
+  for (width, height) in upright + sideways {
+    tab.resize(width, height)
+    wait(2s)
+    if not is_count_readable(tab, width, height) { unreadable.push((width, height)) }
+  }
+
+  expect unreadable == []
 }
