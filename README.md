@@ -38,6 +38,9 @@ too. P pauses, R starts over and M mutes.
 - Clouds drift with the wind, light ones faster, and merge when they touch. A cloud of 10 is a storm.
   It brews for 18 seconds, and then drops a unit a second from its middle. Drops on the ground show
   where they will land if she doesn't beat again.
+- Each cloud shows a count of its water. For a second after a beat lifts some, or until the next
+  that does, the count of the cloud that got it stays in sight. It waits at the screen's edge if the
+  cloud has left, and moves down from under a hint, the heading or a button.
 - The air rises under a cloud that's three seconds old, and sinks under one that's raining.
 - She has strength for ten beats. Gliding gives it back, twice as fast in an updraft and not at all
   in a downdraft. The third scrape on the ground ends her flight, and a dotted line shows where a
@@ -113,7 +116,8 @@ These too are only tested:
   forecast, and saves the player's own flight as it ends, under its own island, and never a
   recording. Its tests read back the gauges, the report and the saved scores, and check pixels of
   the bird, a cloud and the map's beats and rain. They check too that a held key can't end a pause,
-  and that on thirteen sizes of screen the gauges and hints leave her in sight.
+  and that on fifteen sizes of screen the gauges and hints leave her in sight, along with the count
+  of the cloud that she has just fed.
 
 The rest of the picture has only been looked at. The tests run the sound's code, but nobody has
 listened to it.

@@ -1,5 +1,6 @@
 // The gauges that are shown over the island during a flight.
 import icons { Icon }
+import page { Rect }
 import ./game
 import ./rules/bird
 import ./rules/coach
@@ -40,6 +41,13 @@ pub view Hud() {
       <Fields/>
     </footer>
   </div>
+}
+
+// What lies over the sky. A hint may have come in this very frame, so this waits for it to be
+// drawn.
+pub fn covers() -> List<Rect> {
+  await next_draw()
+  [".hud hgroup", ".hud .controls", ".hud .prompt"].filter_map(selector => page.rect(selector))
 }
 
 view MuteButton() {

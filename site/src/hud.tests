@@ -123,32 +123,42 @@ fn is_navy(tab: BrowserTab, x: Int, y: Int) -> Bool {
   pixel.r == 39 and 44 <= pixel.g <= 48 and 81 <= pixel.b <= 92
 }
 
-// The box around a disc, from one of its pixels. It errs on the large side, by up to two pixels.
-fn disc_around(tab: BrowserTab, x: Int, y: Int) -> BoundingBox {
-  var left = x, right = x, top = y, bottom = y
-  for column in max(x - 20, 0)..x + 44 by 2 {
-    for row in max(y - 36, 0)..y + 36 by 2 {
-      if not is_navy(tab, column, row) { continue }
-      (left, right) = (min(left, column), max(right, column))
-      (top, bottom) = (min(top, row), max(bottom, row))
-    }
+// The first and last pixels of a disc along a line, from one of them.
+fn span(from: Int, is_disc_at: fn(Int) -> Bool) -> (Int, Int) {
+  var first = from, last = from
+  for at in max(from - 38, 0)..=from + 38 {
+    if is_disc_at(at) { (first, last) = (min(first, at), max(last, at)) }
   }
 
+  (first, last)
+}
+
+// The box around a disc, with two pixels to spare, or none if it's too small to hold a count. No
+// disc's radius is under 13, though its thin edge may not be found outside a white rim.
+fn disc_around(tab: BrowserTab, x: Int, y: Int) -> BoundingBox? {
+  chord = span(x, column => is_navy(tab, column, y))
+  middle = (chord.0 + chord.1) / 2
+  (top, bottom) = span(y, row => is_navy(tab, middle, row))
+  (left, right) = span(middle, column => is_navy(tab, column, (top + bottom) / 2))
+  if min(right - left, bottom - top) < 16 { return none }
+  size = F64(max(max(right - left, bottom - top) + 1, 26) + 4)
   BoundingBox {
-    x: F64(left - 2),
-    y: F64(top - 2),
-    width: F64(right - left + 4),
-    height: F64(bottom - top + 4),
+    x: (F64(left + right + 1) - size) / 2.0,
+    y: (F64(top + bottom + 1) - size) / 2.0,
+    width: size,
+    height: size,
   }
 }
 
-// Looks for a count in the sky behind her, where the cloud that she's feeding is the only one.
+// Looks for a count above and behind her, where the cloud that she's feeding is the only one.
 fn is_count_readable(tab: BrowserTab, width: Int, height: Int) -> Bool {
-  for x in 0..width / 2 by 7 {
-    for y in height / 8..height / 2 by 7 {
-      if not is_navy(tab, x, y) { continue }
-      disc = disc_around(tab, x, y)
-      is_whole = disc.x >= 0.0 and disc.y >= 0.0 and min(disc.width, disc.height) >= 24.0
+  air = her_airspace(width, height)
+  (her_x, ceiling) = (air.x.to_int_clamped(), air.y.to_int_clamped())
+  for behind in 0..her_x by 7 {
+    for y in ceiling - height / 7..ceiling + 20 by 7 {
+      if not is_navy(tab, her_x - behind, y) { continue }
+      disc = disc_around(tab, her_x - behind, y) else return false
+      is_whole = disc.x >= 0.0 and disc.y >= 0.0
       covers = tab.bounding_boxes(css(".hud :is(hgroup, button, .prompt, .tile)"))
       return is_whole and not covers.any(box => box.overlaps(disc))
     }
@@ -176,6 +186,17 @@ test "on a phone held either way, the count of the cloud that she's feeding can 
   expect tab.count(css(".due")) == 0 and is_count_readable(tab, width, height)
   wait(700ms)
   expect tab.texts(css(".due")) == ["10 due"] and is_count_readable(tab, width, height)
+}
+
+test "the count moves out of a longer hint's way in the very frame that the hint comes" {
+  set_time_limit(120s)
+  tab = open_on_the_nest()
+  tab.resize(365, 550)
+  start_feeding(tab)
+  wait(1900ms)
+  one_line = tab.bounding_box(css(".prompt")).height
+  while tab.count(css(".due")) == 0 { wait(50ms) }
+  expect tab.bounding_box(css(".prompt")).height > one_line and is_count_readable(tab, 365, 550)
 }
 
 // The moments are just after the first beat, amid the run, and nearly a second after the last. A

@@ -1,6 +1,7 @@
 // The canvas, and the loop that runs the game and draws it.
 import browser
 import ./game
+import ./hud
 import ./rules/cues { Tally }
 import ./scene/framing { Framing }
 import ./scene/paint { Pen }
@@ -49,6 +50,8 @@ fn run(canvas: HTMLCanvasElement) {
     (width, height) = fit(canvas, pen)
     scene.follow(game.today, game.tick_share, elapsed)
     scene.aim(game.today, @framing, width, height, elapsed)
+    fed = if game.is_under_way { game.today.fed_cloud() } else { none }
+    scene.pin_count(fed, if fed is none { [] } else { await hud.covers() })
     scene.draw(pen, game.today, game.forecast)
   }
 }

@@ -1,5 +1,6 @@
 // A flight is one day on an island. Nothing in it is random, so the same presses give the same day.
 import ./bird { Bird }
+import ./cloud { Cloud }
 import ./island { Island }
 import ./ring { Place }
 import ./weather { Weather }
@@ -145,6 +146,13 @@ pub fn the_day_always_ends(take today: Flight, held_ticks: Set<Int>) -> Flight {
 pub fn Flight.fresh_beat(self) -> Beat? {
   beat = try @beats.last()
   if beat.tick == @ticks { beat } else { none }
+}
+
+// The cloud that has the water she last lifted, for a second after the beat. The weather keeps that
+// one last, through any merges, and it can't rain itself out so soon.
+pub fn Flight.fed_cloud(self) -> Cloud? {
+  beat = try @beats.last_where(it => it.water > 0)
+  if @ticks - beat.tick <= ticks_per_second { @weather.clouds.last() } else { none }
 }
 
 // Which circuit she's on, or came down on, counting from 1.

@@ -80,6 +80,31 @@ test "a beat under a cloud of 8 makes it a storm, though one that grew later is 
   expect clouds[1].storm_age == 1
 }
 
+// The cloud that got the water is one that wouldn't be as it is, had she not made that beat.
+test "on any island, the cloud that a beat fed is known for a second, or until she lifts more" (
+  wind: island.Wind,
+  seed: u16,
+) {
+  var rng = random.new(seed), flight = Flight(Island(wind, random_stretches(seed)))
+  var unfed = copy flight.weather, ticks_left = 0
+  while not flight.is_over() {
+    before = flight.weather
+    flight.advance(flight.bird.height < 2500 or rng.chance(0.05))
+    if flight.fresh_beat() is some(beat) and beat.water > 0 {
+      (unfed, ticks_left) = (copy before, 31)
+    }
+
+    if ticks_left == 0 {
+      expect flight.fed_cloud() is none
+      continue
+    }
+
+    unfed.advance()
+    ticks_left -= 1
+    expect flight.fed_cloud() is some(fed) and not unfed.clouds.has(fed)
+  }
+}
+
 // She has flown carefully until this tick, and is then on the ground with one plume and sinking.
 fn about_to_scrape_at(ticks: Int) -> Flight {
   var flight = Flight(sample_island())

@@ -1,6 +1,7 @@
 // A cloud as it's drawn. The rules change a cloud in a single tick, and its billow swells and
 // slides after it.
 import math { tau }
+import page { Rect }
 import ../rules/cloud { Cloud }
 import ../rules/ring
 import ./camera { Camera, Point }
@@ -10,6 +11,10 @@ import ./space { Spot, scatter }
 
 // The height of every cloud's base, which is a little above the highest that she can fly.
 pub const base_height = 10300.0
+
+// A badge that's kept in sight stays this many pixels from whatever would hide it.
+const badge_margin = 6.0
+const badge_radius = 18.0
 
 const lit = [hex(0xffffff), hex(0xdfe4f0), hex(0x8d97b8)]
 const shaded = [hex(0xd5e2f2), hex(0x8d98b8), hex(0x434b70)]
@@ -86,19 +91,38 @@ fn Billow.puff(self, level: F64, puff: Int, count: Int, seconds: F64) -> (Spot, 
   (center, @size() * (0.32 + 0.12 * variety + 0.02 * (seconds + 9.0 * variety).sin()))
 }
 
+fn Billow.badge_spot(self) -> Spot { @base() + Spot { x: 0.0, y: 0.0, z: 0.3 * @size() } }
+
+fn Billow.badge_scale(self, camera: Camera) -> F64 {
+  (camera.scale_at(@badge_spot()) / 560.0).clamp(0.72, 1.2)
+}
+
+pub fn Billow.badge_center(self, camera: Camera) -> Point { camera.project(@badge_spot()) }
+
+// Where the badge can be read: on the screen, and below any of `covers`, which hang from its top.
+pub fn Billow.badge_center_in_sight(self, camera: Camera, covers: [Rect]) -> Point {
+  (center, room) = (@badge_center(camera), badge_radius * @badge_scale(camera) + badge_margin)
+  x = max(room, min(center.x, camera.width - room))
+  var y = max(room, center.y)
+  for box in covers {
+    if box.x - room < x < box.x + box.width + room { y = max(y, box.y + box.height + room) }
+  }
+
+  Point { x, y }
+}
+
 // The badge gives the cloud's water. Its rim fills as a fair cloud nears the size of a storm, and
 // fills again in gold as the storm brews.
-pub fn Billow.draw_badge(self, pen: Pen, camera: Camera) {
+pub fn Billow.draw_badge(self, pen: Pen, camera: Camera, center: Point) {
   if @is_gone { return }
-  spot = @base() + Spot { x: 0.0, y: 0.0, z: 0.3 * @size() }
   (share, rim) = match @cloud.stage() {
     :fair => (F64(@cloud.water) / F64(cloud.storm_water), "#ffffff")
     :brewing => (@ripeness(), "#ffc64a")
     :raining => (1.0, "#6fd3ff")
   }
 
-  paint.stamp(pen, camera.project(spot), (camera.scale_at(spot) / 560.0).clamp(0.72, 1.2), () => {
-    paint.disc(pen, 0.0, 0.0, 18.0, "#27305c")
+  paint.stamp(pen, center, @badge_scale(camera), () => {
+    paint.disc(pen, 0.0, 0.0, badge_radius, "#27305c")
     paint.dial(pen, Point { x: 0.0, y: 0.0 }, 14.5, share, rim, 3.0)
     paint.label(pen, "{@cloud.water}", Point { x: 0.0, y: 0.5 }, 15.0, "#fff")
   })

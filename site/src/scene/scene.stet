@@ -1,13 +1,15 @@
 // The whole picture. It only reads the flight, and keeps just what it needs to move smoothly.
 import browser
 import math { pi, tau }
+import page { Rect }
+import ../rules/cloud { Cloud }
 import ../rules/flight { Flight }
 import ../rules/harvest { Harvest }
 import ../rules/weather { Weather }
 import ./air
 import ./backdrop
 import ./billow { Billow }
-import ./camera { Camera }
+import ./camera { Camera, Point }
 import ./chart
 import ./flyer { Flyer }
 import ./framing { Framing }
@@ -20,11 +22,15 @@ import ./wake
 // The camera looks this far ahead of her, so that the player sees what's coming.
 const lead = 3600.0
 
+// A count that's kept in sight, and drawn over everything else.
+data Pin { billow: Billow, center: Point }
+
 pub type Scene {
   scenery: Scenery,
   flyer: Flyer,
   camera: Camera,
   billows: List<Billow> = [],
+  pin: Pin? = none,
   seconds: F64 = 0.0,
   // The time by the day's own clock, which runs fast in the evening.
   day_seconds: F64 = 0.0,
@@ -74,6 +80,13 @@ pub fn Scene.aim(
   @camera = Camera(shot, @camera.turn + swing * space.easing(5.0, elapsed), width, height)
 }
 
+// Keeps this cloud's count in sight, in the frame that has just been aimed.
+pub fn Scene.pin_count(edit self, fed: Cloud?, covers: [Rect]) {
+  @pin = @billows.first_where(each => each.cloud.id == fed?.id).map(billow => {
+    Pin { billow, center: billow.badge_center_in_sight(@camera, covers) }
+  })
+}
+
 pub fn Scene.draw(self, pen: Pen, today: Flight, forecast: Weather) {
   day = min(F64(today.ticks) / F64(flight.dusk), 1.0)
   gathered = Harvest(today.island, today.weather)
@@ -93,6 +106,7 @@ pub fn Scene.draw(self, pen: Pen, today: Flight, forecast: Weather) {
     wake.draw(pen, @camera, today, @tick_share)
     backdrop.tint(pen, @camera, day)
     @flyer.draw(pen, @camera, today, @seconds)
+    if @pin is some(pin) { pin.billow.draw_badge(pen, @camera, pin.center) }
   })
 
   paint.faded(pen, 3.0 * @charted - 1.9, () => chart.draw_record(pen, @camera, today))
@@ -119,6 +133,7 @@ fn Scene.draw_weather(self, pen: Pen, today: Flight, forecast: Weather, side: Si
   for each in billows {
     air.draw_beneath(pen, @camera, today.island, each, @seconds)
     each.draw(pen, @camera, @seconds)
-    each.draw_badge(pen, @camera)
+    is_pinned = each.cloud.id == @pin?.billow.cloud.id
+    if not is_pinned { each.draw_badge(pen, @camera, each.badge_center(@camera)) }
   }
 }

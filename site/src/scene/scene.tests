@@ -49,3 +49,19 @@ test "in any wind, and at any pace, rain is drawn within half a strip of where i
 
   expect rainy_frames > 0
 }
+
+test "as she feeds her first cloud on an upright phone, its count waits at the left edge" {
+  var today = Flight(Level.pippin.island())
+  var scene = Scene(today, :chase, 390.0, 800.0), pinned = List<(Int, Bool)?>()
+  while today.ticks < 187 {
+    today.advance(today.ticks == 0 or today.ticks == 45 or today.ticks >= 93)
+    scene.follow(today, 0.0, 1.0 / 30.0)
+    scene.aim(today, :chase, 390.0, 800.0, 1.0 / 30.0)
+    scene.pin_count(today.fed_cloud(), [])
+    if today.ticks is 95 | 96 | 150 | 171 | 186 | 187 {
+      pinned.push(scene.pin.map(pin => (pin.billow.cloud.water, 18.0 < pin.center.x < 20.0)))
+    }
+  }
+
+  expect pinned == [none, (2, false), (8, true), (10, true), (10, true), none]
+}
