@@ -185,3 +185,37 @@ test "a flight keeps its score, with the rain still to come, if the player doesn
   tab.reload()
   expect tab.texts(css("nav small")) == ["20 loads"]
 }
+
+// She's paused 29 seconds into Pippin Isle's recording, with a storm raining just ahead. Rain and
+// arrows brighten a few of the points beneath it, and only lightning brightens most at once.
+fn is_lightning_drawn(tab: BrowserTab) -> Bool {
+  tab.set_frame_rate(10)
+  var rows = List<List<Int>>()
+  for _ in 0..36 {
+    wait(100ms)
+    rows.push(List.filled_by(12, at => tab.color_at(css("canvas"), 295.0 + 9.0 * F64(at), 135.0).r))
+  }
+
+  tab.set_frame_rate(4)
+  darkest = List.filled_by(12, at => rows.map(row => row[at]).min() else 0)
+  rows.any(row => List.filled_by(12, at => row[at] - darkest[at]).count(gain => gain > 4) >= 8)
+}
+
+test "with less motion asked for, a flight has no lightning, but it's flown and it rains as ever" {
+  set_time_limit(600s)
+  tab = fall_after_one_storm()
+  tab.set_reduced_motion(true)
+  tab.click("Watch a perfect flight")
+  wait(29s)
+  expect tab.texts(css(".fields li:nth-child(1) span")) == ["7 of 24", "9 due"]
+  tab.press("p")
+  wait(2s)
+  expect not is_lightning_drawn(tab)
+  tab.set_reduced_motion(false)
+  expect is_lightning_drawn(tab)
+  tab.set_reduced_motion(true)
+  tab.click("Fly on")
+  wait(66s)
+  expect becomes_true(15s, () => tab.is_visible("Home by dusk"))
+  expect tab.texts(css(".total")) == ["54 of 54 loads harvested"]
+}

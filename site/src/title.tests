@@ -1,4 +1,4 @@
-import test_tabs { css, wait }
+import test_tabs { BrowserTab, TestColor, css, wait }
 import ./player { open_on_the_nest, open_title, strength }
 
 with test_tabs
@@ -54,4 +54,35 @@ test "the flight behind the title can play to its end, and earns the player noth
   tab.set_frame_rate(4)
   wait(80s)
   expect tab.is_visible("Fly Pippin Isle") and tab.stored(:local, "scores") is none
+}
+
+// The canvas's colors on a grid, 24 points each way.
+fn picture(tab: BrowserTab) -> List<TestColor> {
+  box = tab.bounding_box(css("canvas"))
+  List.filled_by(24 * 24, at => {
+    tab.color_at(css("canvas"), box.width * F64(at % 24) / 24.0, box.height * F64(at / 24) / 24.0)
+  })
+}
+
+// How many of those points change in this time.
+fn changes_in(time: Duration, tab: BrowserTab) -> Int {
+  before = picture(tab)
+  wait(time)
+  var changes = 0
+  for at, color in picture(tab) {
+    if color != before[at] { changes += 1 }
+  }
+
+  changes
+}
+
+test "with less motion asked for the title is still, and it moves again when that's turned off" {
+  set_time_limit(120s)
+  tab = open_title()
+  tab.resize(1280, 800)
+  tab.set_reduced_motion(true)
+  wait(3s)
+  expect changes_in(1s, tab) == 0 and changes_in(700ms, tab) == 0
+  tab.set_reduced_motion(false)
+  expect changes_in(1s, tab) > 0
 }
