@@ -1,5 +1,5 @@
-import test_tabs { BrowserTab, TestColor, css, wait }
-import ./player { open_on_the_nest, open_title, strength }
+import test_tabs { BrowserTab, TestColor, becomes_true, css, wait }
+import ./player { hold, open_on_the_nest, open_title, strength }
 
 with test_tabs
 
@@ -85,4 +85,39 @@ test "with less motion asked for the title is still, and it moves again when tha
   expect changes_in(1s, tab) == 0 and changes_in(700ms, tab) == 0
   tab.set_reduced_motion(false)
   expect changes_in(1s, tab) > 0
+}
+
+type Arrival = loading | from_flight | from_map | asking_midway | resizing
+
+test "however the title is reached with less motion asked for, it's still from its first frame" {
+  set_time_limit(120s)
+  arrival = each(Arrival.all)
+  tab = open_title()
+  tab.set_frame_rate(4)
+  tab.set_reduced_motion(arrival != :asking_midway)
+  match arrival {
+    :loading => tab.reload()
+    :resizing => tab.resize(390, 800)
+    :from_flight | :asking_midway => {
+      tab.click(css("nav button", showing: "The Long Carry"))
+      hold(tab, 3s)
+      tab.click("Pause")
+      tab.click("Islands")
+    }
+    :from_map => {
+      tab.click(css("nav button", showing: "Dry Teeth"))
+      tab.press("space")
+      expect becomes_true(30s, () => tab.is_visible("Down on circuit 1"))
+      wait(2s)
+      tab.click("Islands")
+    }
+  }
+
+  if arrival == :asking_midway {
+    expect changes_in(500ms, tab) > 0
+    tab.set_reduced_motion(true)
+  }
+
+  wait(250ms)
+  expect changes_in(250ms, tab) == 0 and changes_in(2s, tab) == 0
 }
