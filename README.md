@@ -51,6 +51,9 @@ too. P pauses, R starts over and M mutes.
 - There's a star for getting home, one for four fifths of the loads and one for all of them. The
   best for each island is kept in the browser as soon as she's down, with the rain that's to come.
 
+For someone who has asked for less motion, the title's picture is wholly still, and lightning is
+drawn on no screen. A flight otherwise moves as ever. The setting is followed without a reload.
+
 ## The rules that it keeps
 
 These are proved, for any island and any play:
@@ -118,6 +121,8 @@ These too are only tested:
   the bird, a cloud and the map's beats and rain. They check too that a held key can't end a pause,
   and that on fifteen sizes of screen the gauges and hints leave her in sight, along with the count
   of the cloud that she has just fed.
+- That less motion stills the title and stops the lightning, and that neither it nor the screen's
+  size changes the weather or the score.
 
 The rest of the picture has only been looked at. The tests run the sound's code, but nobody has
 listened to it.

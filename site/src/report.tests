@@ -219,3 +219,16 @@ test "with less motion asked for, a flight has no lightning, but it's flown and 
   expect becomes_true(15s, () => tab.is_visible("Home by dusk"))
   expect tab.texts(css(".total")) == ["54 of 54 loads harvested"]
 }
+
+test "the same presses give the same weather and score on another screen, and with less motion" {
+  set_time_limit(120s)
+  (width, height, is_reduced) = each((320, 568, false), (320, 568, true), (844, 340, true))
+  tab = open_on_the_nest()
+  tab.resize(width, height)
+  tab.set_reduced_motion(is_reduced)
+  raise_a_storm(tab)
+  tab.set_frame_rate(4)
+  expect becomes_true(30s, () => tab.is_visible("Down on circuit 1"))
+  expect tab.texts(css(".total")) == ["20 of 54 loads harvested"]
+  expect tab.is_visible("10 fell on orchards, 0 on hay and 0 elsewhere.")
+}

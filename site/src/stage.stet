@@ -44,23 +44,30 @@ fn run(canvas: HTMLCanvasElement) {
     elapsed = min(now - last_frame, longest_frame_ms) / 1000.0
     last_frame = now
 
-    play(elapsed)
+    // The title's picture and the lightning are only for show, so they stop for less motion.
+    wants_less_motion = Window.matches_media("(prefers-reduced-motion: reduce)")
+    is_still = wants_less_motion and game.phase == :title
+    if not is_still { play(elapsed) }
     if flight_number != game.flight_number { scene.start_over(game.today) }
     flight_number = game.flight_number
     (width, height) = fit(canvas, pen)
-    scene.follow(game.today, game.tick_share, elapsed)
-    scene.aim(game.today, @framing, width, height, elapsed)
+    if is_still {
+      scene.hold_still(game.today, game.tick_share, @framing, width, height)
+    } else {
+      scene.follow(game.today, game.tick_share, elapsed)
+      scene.aim(game.today, @framing, width, height, elapsed)
+    }
+
     fed = if game.is_under_way { game.today.fed_cloud() } else { none }
     scene.pin_count(fed, if fed is none { [] } else { await hud.covers() })
-    scene.draw(pen, game.today, game.forecast)
+    scene.draw(pen, game.today, game.forecast, not wants_less_motion)
   }
 }
 
-// The title's flight is only decoration, so it's silent, and it holds still for anyone who has
-// asked for less motion.
+// The title's flight is only decoration, so it's silent.
 fn play(elapsed: F64) {
   if game.phase == :title {
-    if not Window.matches_media("(prefers-reduced-motion: reduce)") { game.pass_time(elapsed) }
+    game.pass_time(elapsed)
     return
   }
 

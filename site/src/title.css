@@ -40,6 +40,10 @@ nav button {
 .stars, .stars span { display: flex; color: #fff6 }
 .earned :global(svg) { fill: var(--gold); color: var(--gold) }
 
+@media (prefers-reduced-motion: reduce) {
+  .title { animation: none }
+}
+
 @media (width < 54rem) or (height < 32rem) {
   nav { gap: 0.35rem }
   nav button { width: 7.4rem; padding: 0.35rem 0.1rem; font-size: 0.75rem }

@@ -29,7 +29,14 @@ pub fn draw_mist(pen: Pen, camera: Camera, strip: Int, units: Int, seconds: F64)
   }
 }
 
-pub fn draw_beneath(pen: Pen, camera: Camera, island: Island, billow: Billow, seconds: F64) {
+pub fn draw_beneath(
+  pen: Pen,
+  camera: Camera,
+  island: Island,
+  billow: Billow,
+  seconds: F64,
+  has_lightning: Bool,
+) {
   if billow.is_gone { return }
   ground = space.ground_height(island, billow.place)
   below = space.on_ring(billow.place, height: ground)
@@ -43,7 +50,7 @@ pub fn draw_beneath(pen: Pen, camera: Camera, island: Island, billow: Billow, se
     :up => draw_draft(pen, camera, island, billow, 0.3 * seconds, 1.0)
     :down => {
       draw_rain(pen, camera, billow.place, ground, seconds)
-      draw_lightning(pen, camera, billow, seconds)
+      if has_lightning { draw_lightning(pen, camera, billow, seconds) }
       draw_draft(pen, camera, island, billow, -0.7 * seconds, -1.0)
     }
   }

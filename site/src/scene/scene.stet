@@ -22,6 +22,9 @@ import ./wake
 // The camera looks this far ahead of her, so that the player sees what's coming.
 const lead = 3600.0
 
+// After this many seconds, all that eases has arrived.
+const long_enough = 1000.0
+
 // A count that's kept in sight, and drawn over everything else.
 data Pin { billow: Billow, center: Point }
 
@@ -80,6 +83,21 @@ pub fn Scene.aim(
   @camera = Camera(shot, @camera.turn + swing * space.easing(5.0, elapsed), width, height)
 }
 
+// In place of `follow` and `aim`, this puts everything where it's heading, and stops the clock.
+pub fn Scene.hold_still(
+  edit self,
+  today: Flight,
+  tick_share: F64,
+  framing: Framing,
+  width: F64,
+  height: F64,
+) {
+  seconds = @seconds
+  @follow(today, tick_share, long_enough)
+  @aim(today, framing, width, height, long_enough)
+  @seconds = seconds
+}
+
 // Keeps this cloud's count in sight, in the frame that has just been aimed.
 pub fn Scene.pin_count(edit self, fed: Cloud?, covers: [Rect]) {
   @pin = @billows.first_where(each => each.cloud.id == fed?.id).map(billow => {
@@ -87,7 +105,7 @@ pub fn Scene.pin_count(edit self, fed: Cloud?, covers: [Rect]) {
   })
 }
 
-pub fn Scene.draw(self, pen: Pen, today: Flight, forecast: Weather) {
+pub fn Scene.draw(self, pen: Pen, today: Flight, forecast: Weather, has_lightning: Bool) {
   day = min(F64(today.ticks) / F64(flight.dusk), 1.0)
   gathered = Harvest(today.island, today.weather)
   in_flight = max(1.0 - 1.5 * @charted, 0.0)
@@ -98,10 +116,10 @@ pub fn Scene.draw(self, pen: Pen, today: Flight, forecast: Weather) {
   backdrop.draw_sea(pen, @camera, day, @seconds)
   paint.faded(pen, 1.1 * @charted, () => chart.draw_paper(pen, @camera))
   @scenery.draw_floor(pen, @camera, gathered, @seconds)
-  paint.faded(pen, in_flight, () => @draw_weather(pen, today, forecast, :far))
+  paint.faded(pen, in_flight, () => @draw_weather(pen, today, forecast, :far, has_lightning))
   @scenery.draw_uprights(pen, @camera, gathered, @seconds, in_flight)
   paint.faded(pen, in_flight, () => {
-    @draw_weather(pen, today, forecast, :near)
+    @draw_weather(pen, today, forecast, :near, has_lightning)
     for field in today.island.fields { patches.draw_name(pen, @camera, field) }
     wake.draw(pen, @camera, today, @tick_share)
     backdrop.tint(pen, @camera, day)
@@ -120,7 +138,14 @@ fn Scene.side_of(self, spot: Spot) -> Side {
   if @camera.forwardness(spot) < 0.0 { :far } else { :near }
 }
 
-fn Scene.draw_weather(self, pen: Pen, today: Flight, forecast: Weather, side: Side) {
+fn Scene.draw_weather(
+  self,
+  pen: Pen,
+  today: Flight,
+  forecast: Weather,
+  side: Side,
+  has_lightning: Bool,
+) {
   for strip, mist in today.weather.mist {
     if @side_of(space.on_strip(F64(strip), 1.0)) != side { continue }
     air.draw_mist(pen, @camera, strip, mist, @seconds)
@@ -131,7 +156,7 @@ fn Scene.draw_weather(self, pen: Pen, today: Flight, forecast: Weather, side: Si
   var billows = @billows.filter(each => @side_of(each.base()) == side)
   billows.sort_by(each => @camera.forwardness(each.base()))
   for each in billows {
-    air.draw_beneath(pen, @camera, today.island, each, @seconds)
+    air.draw_beneath(pen, @camera, today.island, each, @seconds, has_lightning)
     each.draw(pen, @camera, @seconds)
     is_pinned = each.cloud.id == @pin?.billow.cloud.id
     if not is_pinned { each.draw_badge(pen, @camera, each.badge_center(@camera)) }
