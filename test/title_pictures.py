@@ -7,7 +7,6 @@ import sys
 import zlib
 from pathlib import Path
 
-SUBTITLE = 'tab.bounding_box(css(".title hgroup p"))'
 failures = []
 
 
@@ -55,10 +54,9 @@ def contrast_with_white(pixel):
     return 1.05 / (0.2126 * red + 0.7152 * green + 0.0722 * blue + 0.05)
 
 
-def check_subtitle(name, printed):
+def check_subtitle(name, box):
     """Letters fill under half of any 16 pixels' width, so the median there is what's behind them."""
-    box = re.search(r"BoundingBox \{ x: (\S+), y: (\S+), width: (\S+), height: (\S+) \}", printed)
-    x, y, width, height = (round(float(number)) for number in box.groups())
+    x, y, width, height = (round(float(number)) for number in box)
     rows = top_rows(name, y + height)[y:]
     for left in range(x, x + width - 16, 16):
         contrasts = sorted(contrast_with_white(p) for row in rows for p in row[left : left + 16])
@@ -68,6 +66,22 @@ def check_subtitle(name, printed):
             return
 
 
-check_subtitle("subtitle", on_the_title("wait(3s)", take("subtitle"), SUBTITLE))
+def the_subtitle_stands_out():
+    """The sun crosses the sky and the clouds go around, so this looks through the whole flight."""
+    names, steps = [], []
+    for moment in range(4):
+        steps += ["tab.resize(320, 200)", "wait(18s)" if moment else "wait(2s)"]
+        for width, height in [(1280, 800), (390, 800), (320, 568), (800, 390), (568, 300)]:
+            names.append(f"subtitle-{moment}-{width}x{height}")
+            steps += [f"tab.resize({width}, {height})", "wait(1s)", take(names[-1])]
+            steps.append('trace(tab.bounding_box(css(".title hgroup p")))')
 
+    printed = on_the_title(*steps)
+    boxes = re.findall(r"= BoundingBox \{ x: (\S+), y: (\S+), width: (\S+), height: (\S+) \}", printed)
+    assert len(boxes) == len(names), printed
+    for name, box in zip(names, boxes):
+        check_subtitle(name, box)
+
+
+the_subtitle_stands_out()
 sys.exit("\n".join(failures) or 0)
