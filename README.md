@@ -9,6 +9,7 @@ one has been tried only in Chromium.
 
     stet run --watch    # serves it at http://127.0.0.1:8080, and needs Node 22.15 or later
     stet test           # runs the tests, some of them in Chromium
+    stet test --scripts # checks screenshots of the title too, and needs Python 3
     stet prove          # proves the claims
     stet release        # writes the site to site/dist
 
@@ -123,6 +124,7 @@ These too are only tested:
   of the cloud that she has just fed.
 - That less motion stills the title and stops the lightning, and that neither it nor the screen's
   size changes the weather or the score.
+- That the title's subtitle stands out from whatever passes behind it.
 
 The rest of the picture has only been looked at. The tests run the sound's code, but nobody has
 listened to it.

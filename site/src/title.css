@@ -14,7 +14,17 @@
 
 hgroup { text-shadow: 0 2px 14px #16204ab0 }
 h1 { font-size: clamp(1.9rem, min(5.5vw, 8.5vh), 4.6rem); line-height: 1.05; color: inherit }
-hgroup p { margin: 0.3rem 0 0; color: inherit; font-size: clamp(0.9rem, 2.3vh, 1.2rem) }
+
+/* The sun and the clouds pass behind it. */
+hgroup p {
+  width: fit-content;
+  margin: 0.5rem auto 0;
+  padding: 0.2em 0.9em;
+  border-radius: 0.7rem;
+  background: var(--glass);
+  color: inherit;
+  font-size: clamp(0.9rem, 2.3vh, 1.2rem);
+}
 
 h2 { outline: none }
 
