@@ -14,7 +14,9 @@ def on_the_title(*steps):
     """Takes these steps in a new tab, and returns what stet prints."""
     line = "; ".join(['tab = open_tab("/")', "tab.set_frame_rate(4)", *steps])
     command = ["stet", "eval", "site/src/app.stet", "-v", "--for", "5m", line]
-    return subprocess.run(command, check=True, stdout=subprocess.PIPE, text=True).stdout
+    done = subprocess.run(command, capture_output=True, text=True)
+    assert done.returncode == 0, done.stdout + done.stderr
+    return done.stdout
 
 
 def take(name):
@@ -50,12 +52,13 @@ def top_rows(name, count):
 
 
 def contrast_with_white(pixel):
-    red, green, blue = (c / 3294.6 if c <= 10 else ((c / 255 + 0.055) / 1.055) ** 2.4 for c in pixel)
+    shares = [value / 255 for value in pixel]
+    red, green, blue = (s / 12.92 if s <= 0.04 else ((s + 0.055) / 1.055) ** 2.4 for s in shares)
     return 1.05 / (0.2126 * red + 0.7152 * green + 0.0722 * blue + 0.05)
 
 
 def check_subtitle(name, box):
-    """Letters fill under half of any 16 pixels' width, so the median there is what's behind them."""
+    """Letters fill under half of any 16 columns, so the median there is what's behind them."""
     x, y, width, height = (round(float(number)) for number in box)
     rows = top_rows(name, y + height)[y:]
     for left in range(x, x + width - 16, 16):
@@ -77,11 +80,32 @@ def the_subtitle_stands_out():
             steps.append('trace(tab.bounding_box(css(".title hgroup p")))')
 
     printed = on_the_title(*steps)
-    boxes = re.findall(r"= BoundingBox \{ x: (\S+), y: (\S+), width: (\S+), height: (\S+) \}", printed)
+    boxes = re.findall(r"= BoundingBox . x: (\S+), y: (\S+), width: (\S+), height: (\S+)", printed)
     assert len(boxes) == len(names), printed
     for name, box in zip(names, boxes):
         check_subtitle(name, box)
 
 
+def less_motion_stills_every_pixel():
+    on_the_title(
+        "tab.set_frame_rate(10)",
+        "tab.set_reduced_motion(true)",
+        "tab.reload()",
+        *["wait(3s)", take("still"), "wait(1s)", take("later"), "wait(700ms)", take("last")],
+        *['tab.click("Fly Pippin Isle")', 'tab.press("space")', "wait(2s)", 'tab.press("p")'],
+        *['tab.click("Islands")', "wait(100ms)", take("back"), "wait(2s)", take("back-2s")],
+        *["tab.set_reduced_motion(false)", take("moving"), "wait(1s)", take("moving-1s")],
+    )
+    for first, second, should_match in [
+        ("still", "later", True),
+        ("still", "last", True),
+        ("back", "back-2s", True),
+        ("moving", "moving-1s", False),
+    ]:
+        if (picture(first).read_bytes() == picture(second).read_bytes()) != should_match:
+            failures.append(f"{first} and {second} {'differ' if should_match else 'are the same'}")
+
+
 the_subtitle_stands_out()
+less_motion_stills_every_pixel()
 sys.exit("\n".join(failures) or 0)
