@@ -13,18 +13,6 @@ one has been tried only in Chromium.
     stet prove          # proves the claims
     stet release        # writes the site to site/dist
 
-## Questions for the owner
-
-The spec leaves these open.
-
-- **Which cloud should a beat feed, when two are in reach?** It feeds the one that formed or grew
-  last, even if she's right under the other, so now and then her water goes to a cloud several strips
-  away. It could feed the nearest, but Dry Teeth would then need a new recorded flight.
-- **Is she home if her third scrape is on the nest itself, at dusk?** She is, and gets the star,
-  though a tick earlier it would ground her. It could ground her there too.
-- **How still should the title be for someone who has asked for less motion?** Its flight stops,
-  but the rain, the lightning, the waves and the windmill go on. They could stop as well.
-
 ## How to play
 
 **Hold Space to beat her wings, and let go to glide.** The up arrow, the mouse and a finger work
