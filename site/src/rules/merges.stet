@@ -44,6 +44,5 @@ pub proof fn leave_a_later_cloud(before: [Cloud], after: [Cloud], later: Cloud) 
     }
   } by {
     leave_a_later_cloud(before, earlier, later)
-    prove is_one_merge(earlier + [later], after + [later], first, second)
   }
 }
