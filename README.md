@@ -2,7 +2,8 @@
 
 A one-button game. An enormous bird circles an island four times, and her wingbeats raise storms.
 Water the orchards, keep the hay dry, and leave her a way back to the nest. At dusk the island turns
-into a map of every beat that she made and every drop that fell. There are five islands.
+into a map of every beat that she made and every drop that fell. There are five islands, and each
+can be flown for the nest or for the eyrie.
 
 It's a web page written in Stet, and drawn on a 2D canvas. Stet's pages are experimental, and this
 one has been tried only in Chromium.
@@ -42,6 +43,40 @@ too. P pauses, R starts over and M mutes.
 
 For someone who has asked for less motion, the title's picture is wholly still, and lightning is
 drawn on no screen. A flight otherwise moves as ever. The setting is followed without a reload.
+
+## Flying for the eyrie
+
+On the title, choose to fly for the nest or for the eyrie. The page opens on the nest, and the choice
+stays until it's changed there. The heading and the report say which it is. Everything above holds
+for both, and what follows is for the eyrie alone.
+
+- **The eyrie** is at a height of 7600, on a spire beside the nest that she can't hit.
+- **Thin air** begins at 6000, at a dashed line. She's in it for a tick if she's that high as the tick
+  begins. Only a *strong* updraft reaches her there, which is that of a cloud of 8 or more, so a
+  smaller cloud's rising marks stop at the line. Downdrafts are as ever.
+- In thin air a downstroke gives her no lift unless she's in a strong updraft, and looks feeble. It
+  still costs strength and lifts water. The dotted line follows these rules.
+- **She's home** just when she finishes her fourth circuit at 7600 or higher. Any lower, even on a
+  third scrape, she comes down at the nest, "Short of the eyrie". That loses the star for getting
+  home, and nothing else.
+- **The approach** is the last six strips of her last circuit, both ends included. It's marked in
+  violet all day, up to the eyrie's height.
+- Supposing that she lifts no more water, each cloud that will have a strong updraft at dusk is
+  outlined where it will be then. The **Way home** gauge reads "Updraft due" if by dusk she'll have
+  been under a strong updraft in the approach, at any height, and otherwise "None yet". It doesn't
+  promise that she'll climb in time. Once she's grounded, only one that she has already met counts.
+- The eyrie's three hints come on every island, though the others come only on the first. One follows
+  a beat in thin air that lifted neither her nor any water. In the last quarter of each circuit
+  another says if there's no way home yet, and on the last circuit the third says to climb if there is.
+- The harvest map shows the approach, and where the strong updrafts were at dusk.
+- Each island has its own best score and its own perfect flight for the eyrie. The title shows the
+  scores of the choice, and those that were saved before there was an eyrie are the nest's.
+
+These must always hold:
+
+- On the five islands she never reaches the eyrie without a strong updraft from a cloud that she raised.
+- The gauge and the outlines come true, unless she lifts more water or is grounded.
+- None of this changes a flight for the nest, and neither kind of flight changes the other's scores.
 
 ## The rules that it keeps
 
