@@ -22,6 +22,9 @@ pub const scramble_ticks = 45
 
 pub type Height = Int where 0 <= it <= ceiling
 
+// The draft that she meets in a tick, and whether a downstroke would lift her.
+pub data Air { draft: Draft, has_lift: Bool = true }
+
 // The rate of climb that she eases toward while she glides.
 table glide_climb(draft: Draft) -> Int {
   :still => -36
@@ -54,7 +57,7 @@ pub fn Bird.can_begin_beat(self) -> Bool { @wing == 0 and @strength >= beat_cost
 pub fn Bird.is_on_downstroke(self) -> Bool { @wing == downstroke_tick }
 
 // Flies for a tick, and ends up over ground of this elevation.
-pub fn Bird.fly(edit self, wants_beat: Bool, draft: Draft, ground: Elevation) {
+pub fn Bird.fly(edit self, wants_beat: Bool, air: Air, ground: Elevation) {
   claim @height >= ground
 
   // A beat begins only when it's asked for, and it's always paid for.
@@ -67,23 +70,23 @@ pub fn Bird.fly(edit self, wants_beat: Bool, draft: Draft, ground: Elevation) {
   claim @plumes == old @plumes or (@plumes == old @plumes - 1 and @height == ground)
 
   // A plume is lost just when she hits the ground and isn't still scrambling from the last scrape.
-  spec lift = if old @wing + 1 == downstroke_tick { downstroke_lift } else { 0 }
-  spec free_climb = old @climb + (glide_climb(draft) - old @climb) / 7 + lift
+  spec lift = if old @wing + 1 == downstroke_tick and air.has_lift { downstroke_lift } else { 0 }
+  spec free_climb = old @climb + (glide_climb(air.draft) - old @climb) / 7 + lift
   spec is_scrape = old @height + free_climb < ground and old @scramble <= 1
   claim @height == min(max(old @height + free_climb, ground), ceiling)
   claim @plumes == (if is_scrape { max(old @plumes - 1, 0) } else { old @plumes })
   claim @scramble == (if is_scrape { scramble_ticks } else { max(old @scramble - 1, 0) })
 
-  @move_wings(wants_beat, draft)
-  @climb += (glide_climb(draft) - @climb) / 7
-  if @is_on_downstroke() { @climb += downstroke_lift }
+  @move_wings(wants_beat, air.draft)
+  @climb += (glide_climb(air.draft) - @climb) / 7
+  if @is_on_downstroke() and air.has_lift { @climb += downstroke_lift }
   @scramble = max(@scramble - 1, 0)
   if @height + @climb < ground { @scrape(ground) } else { @height = min(@height + @climb, ceiling) }
 }
 
 // A claim can't call `fly`, which changes her, so it calls this.
-pub fn Bird.after_tick(take self, wants_beat: Bool, draft: Draft, ground: Elevation) -> Bird {
-  @fly(wants_beat, draft, ground)
+pub fn Bird.after_tick(take self, wants_beat: Bool, air: Air, ground: Elevation) -> Bird {
+  @fly(wants_beat, air, ground)
   self
 }
 

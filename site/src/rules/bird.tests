@@ -1,5 +1,12 @@
+pub const still_air = Air { draft: :still }
+
+// She's neither climbing nor sinking, and has half her strength.
+pub fn level_at(height: Height, is_downstroke_next: Bool = false) -> Bird {
+  Bird { height, strength: 300, wing: if is_downstroke_next { downstroke_tick - 1 } else { 0 } }
+}
+
 fn after(ticks: Int, take bird: Bird, wants_beat: Bool, draft: Draft = :still) -> Bird {
-  for _ in 0..ticks { bird.fly(wants_beat, draft, 0) }
+  for _ in 0..ticks { bird.fly(wants_beat, Air { draft }, 0) }
   bird
 }
 
@@ -18,7 +25,7 @@ test "holding the key gives two beats a second, and she climbs" {
 test "a press that lasts one tick is one whole beat" {
   var bird = Bird { height: 5000 }, downstrokes = 0
   for tick in 0..60 {
-    bird.fly(tick == 0, :still, 0)
+    bird.fly(tick == 0, still_air, 0)
     if bird.is_on_downstroke() { downstrokes += 1 }
   }
 
@@ -37,22 +44,22 @@ test "she rests twice as fast in an updraft, and not at all in a downdraft" {
 
 test "scraping all the way up one slope costs one plume" {
   var bird = Bird { height: 0 }
-  for tick in 1..=20 { bird.fly(false, :still, tick * 340) }
+  for tick in 1..=20 { bird.fly(false, still_air, tick * 340) }
   expect bird.plumes == 2 and bird.height == 6800
 }
 
 test "a scrape costs another plume once a second and a half has passed since the last" {
   (gap, plumes) = each((44, 2), (45, 1))
   var bird = Bird { height: 0 }
-  bird.fly(false, :still, 1000)
+  bird.fly(false, still_air, 1000)
   bird = after(gap - 1, bird, false)
-  bird.fly(false, :still, 7000)
+  bird.fly(false, still_air, 7000)
   expect bird.plumes == plumes
 }
 
 test "a scrape throws her back into the air" {
   var bird = Bird { height: 0 }
-  bird.fly(false, :still, 0)
+  bird.fly(false, still_air, 0)
 
   // She leaves the ground at 300 a tick, which then eases a seventh of the way to -36.
   expect bird.plumes == 2 and after(1, bird, false).height == 252

@@ -11,6 +11,9 @@ pub const ticks_per_drop = 30
 // A new cloud has no updraft yet, so she meets the lift that she makes on her next circuit.
 pub const settling_ticks = 90
 
+// The updraft of a cloud with this much water is strong, and reaches into thin air.
+pub const strong_water = 8
+
 // A cloud with more water than this is no wider, and no slower.
 const full_grown = 24
 
@@ -31,6 +34,12 @@ pub fn Cloud.stage(self) -> Stage {
 pub fn Cloud.draft(self) -> Draft {
   if @stage() == :raining { return :down }
   if @age >= settling_ticks { :up } else { :still }
+}
+
+pub fn Cloud.has_strong_updraft(self) -> Bool {
+  claim result == (@water >= 8 and @age >= settling_ticks and @storm_age < brewing_ticks)
+
+  @draft() == :up and @water >= strong_water
 }
 
 pub fn Cloud.radius(self) -> Int {

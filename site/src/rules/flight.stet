@@ -1,6 +1,7 @@
 // A flight is one day on an island. Nothing in it is random, so the same presses give the same day.
-import ./bird { Bird }
+import ./bird { Air, Bird }
 import ./cloud { Cloud }
+import ./eyrie { Goal }
 import ./island { Island }
 import ./ring { Place }
 import ./weather { Weather }
@@ -12,8 +13,8 @@ pub const dusk = circuits * circuit_ticks
 
 pub type Status = flying | home | grounded
 
-// A downstroke, and the water that it lifted.
-pub data Beat { tick: Int, place: Place, height: Int, water: Int }
+// A downstroke, and the water that it lifted. A feeble one gave her no lift.
+pub data Beat { tick: Int, place: Place, height: Int, water: Int, is_feeble: Bool }
 
 // This counts from 0. A beat that's right over the nest belongs to the circuit that ends there.
 pub fn Beat.circuit(self) -> Int {
@@ -26,6 +27,7 @@ pub fn Beat.circuit(self) -> Int {
 
 pub type Flight {
   pub readonly island: Island,
+  pub readonly goal: Goal,
   pub readonly weather: Weather,
   pub readonly bird: Bird,
   pub readonly place: Place,
@@ -62,27 +64,49 @@ pub type Flight {
   }
   claim if @status == :grounded { @bird.plumes == 0 and @distance < 4 * ring.length }
 
-pub fn Flight.new(island: Island) -> Flight {
-  claim result.island == island and result.ticks == 0 and result.beats.is_empty()
+pub fn Flight.new(island: Island, goal: Goal = :nest) -> Flight {
+  claim result.island == island and result.goal == goal
+  claim result.ticks == 0 and result.beats.is_empty()
   claim result.status == :flying and result.bird.plumes == 3
   claim result.weather == Weather.at_dawn(island)
 
   bird = Bird.leaving(island.elevation_at(island.nest))
-  Flight { island, weather: Weather.at_dawn(island), bird, place: island.nest }
+  Flight { island, goal, weather: Weather.at_dawn(island), bird, place: island.nest }
+}
+
+pub fn Flight.is_in_thin_air(self) -> Bool { @goal == :eyrie and @bird.height >= eyrie.thin_air }
+
+// The air that she would meet at this place, in a tick that she began at her present height.
+pub fn Flight.air_at(self, place: Place) -> Air {
+  spec usual = @weather.draft_at(place)
+  claim if @goal == :nest or @bird.height < 6000 { result == Air { draft: usual, has_lift: true } }
+
+  // In thin air, nothing lifts her but the updraft of a cloud of 8 or more.
+  claim if @goal == :eyrie and @bird.height >= 6000 {
+    is_strong = usual == :up
+      and any each in @weather.clouds { each.is_over(place) and each.water >= 8 }
+    result.has_lift == is_strong
+      and (result.draft == :up) == is_strong
+      and (result.draft == :down) == (usual == :down)
+  }
+
+  draft = @weather.draft_at(place)
+  if not @is_in_thin_air() or @weather.has_strong_updraft_at(place) { return Air { draft } }
+  Air { draft: if draft == :down { :down } else { :still }, has_lift: false }
 }
 
 // The weather goes on when she's no longer flying, until the day is over.
 pub fn Flight.advance(edit self, wants_beat: Bool) {
   claim if old @status != :flying { @beats == old @beats and @status == old @status }
   claim if old @status != :flying { @bird == old @bird and @distance == old @distance }
-  claim @island == old @island
+  claim @island == old @island and @goal == old @goal
 
   // She answers the player's key, in the air and over the ground of the place that she has reached.
   claim if old @status == :flying {
     @distance == old @distance + bird.speed
       and @bird == (old @bird).after_tick(
         wants_beat,
-        (old @weather).draft_at(@place),
+        (old self).air_at(@place),
         @island.elevation_at(@place),
       )
   }
@@ -92,8 +116,9 @@ pub fn Flight.advance(edit self, wants_beat: Bool) {
   spec is_downstroke = old @status == :flying and old @bird.wing + 1 == bird.downstroke_tick
   claim if is_downstroke {
     (stirred, water) = (old @weather).after_beat(@place, @bird.height)
-    @weather == stirred.after_tick()
-      and @beats == old @beats + [Beat { tick: @ticks, place: @place, height: @bird.height, water }]
+    is_feeble = not (old self).air_at(@place).has_lift
+    beat = Beat { tick: @ticks, place: @place, height: @bird.height, water, is_feeble }
+    @weather == stirred.after_tick() and @beats == old @beats + [beat]
   }
 
   claim if not is_downstroke and not old @is_over() {
@@ -111,13 +136,16 @@ pub fn Flight.advance(edit self, wants_beat: Bool) {
 fn Flight.fly(edit self, wants_beat: Bool) {
   proved require @status == :flying
 
+  ahead = ring.wrap(@place + bird.speed)
+  air = @air_at(ahead)
   @ticks += 1
-  @place = ring.wrap(@place + bird.speed)
+  @place = ahead
   @distance += bird.speed
-  @bird.fly(wants_beat, @weather.draft_at(@place), @island.elevation_at(@place))
+  @bird.fly(wants_beat, air, @island.elevation_at(@place))
   if @bird.is_on_downstroke() {
     water = @weather.beat(@place, @bird.height)
-    @beats.push(Beat { tick: @ticks, place: @place, height: @bird.height, water })
+    is_feeble = not air.has_lift
+    @beats.push(Beat { tick: @ticks, place: @place, height: @bird.height, water, is_feeble })
   }
 
   // The nest itself is safe to land on, however hard she comes in.

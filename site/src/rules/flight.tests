@@ -111,8 +111,8 @@ fn about_to_scrape_at(ticks: Int) -> Flight {
   while flight.ticks < ticks { flight.advance(keeps_clear(flight)) }
   ground = flight.island.elevation_at(flight.place)
   var battered = Bird.leaving(ground)
-  while battered.after_tick(false, :still, ground).plumes > 0 {
-    battered.fly(false, :still, ground)
+  while battered.after_tick(false, bird.still_air, ground).plumes > 0 {
+    battered.fly(false, bird.still_air, ground)
   }
 
   Flight { ..flight, bird: battered }
@@ -125,4 +125,49 @@ test "a third scrape a tick short of the nest grounds her, and one on the nest i
   expect flight.bird.plumes == 0 and flight.status == status
   while not flight.is_over() { flight.advance(true) }
   expect flight.status == status and flight.circuit() == 4
+}
+
+// She's about to fly over a full strip of lake, with a cloud of this much water and age above it.
+pub fn over_the_lake(flier: Bird, water: Int, age: Int = 90, goal: Goal = :eyrie) -> Flight {
+  var flight = Flight(sample_island(wind: 0), goal: goal)
+  while flight.place < 15000 { flight.advance(keeps_clear(flight)) }
+  var sky = Weather.at_dawn(flight.island)
+  for _ in 0..water / 2 { _ = sky.beat(14500, 5000) }
+  for _ in 0..age { sky.advance() }
+  beat = Beat { tick: 125, place: 14500, height: 5000, water, is_feeble: false }
+  Flight { ..flight, weather: sky, bird: flier, beats: [beat] }
+}
+
+test "in thin air a downstroke lifts water as ever, but lifts her only in a strong updraft" {
+  (from, water, to, is_feeble) = each(
+    (5999, 0, 6224, false),
+    (6000, 0, 5995, true),
+    (6000, 6, 5995, true),
+    (6000, 8, 6234, false),
+  )
+  var flight = over_the_lake(bird.level_at(from, is_downstroke_next: true), water)
+  flight.advance(false)
+  expect flight.bird.height == to
+  expect flight.fresh_beat() is some(beat) and (beat.water, beat.is_feeble) == (2, is_feeble)
+}
+
+test "gliding in thin air, she rises and rests faster only under a cloud of 8 or more" {
+  (from, water, to, strength) =
+    each((6000, 6, 5995, 303), (6000, 8, 6004, 306), (5999, 6, 6003, 306))
+  var flight = over_the_lake(bird.level_at(from), water)
+  flight.advance(false)
+  expect (flight.bird.height, flight.bird.strength) == (to, strength)
+}
+
+test "in thin air a big cloud lifts her only once it has settled, and until it rains" {
+  (age, to) = each((89, 5995), (90, 6234), (539, 6234), (540, 5985))
+  var flight = over_the_lake(bird.level_at(6000, is_downstroke_next: true), 10, age: age)
+  flight.advance(false)
+  expect flight.bird.height == to
+}
+
+test "a flight for the nest has no thin air" {
+  var flight = over_the_lake(bird.level_at(6000, is_downstroke_next: true), 6, goal: :nest)
+  flight.advance(false)
+  expect flight.bird.height == 6234
 }

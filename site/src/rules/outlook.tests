@@ -1,5 +1,7 @@
 import random
 import ./cloud { Draft }
+import ./bird
+import ./eyrie { Goal }
 import ./helpers { back_under_her_cloud, keeps_clear, random_stretches, sample_island }
 import ./island
 import ./levels { Level }
@@ -42,6 +44,12 @@ test "with no wind, the glide path follows her through a cloud's draft" {
   }
 }
 
+test "in thin air the glide path sinks under a small cloud, and rises under a strong one" {
+  paths = [6, 8].map(water => glide_path(flight.over_the_lake(bird.level_at(7000), water), 3))
+  expect paths.map(path => path.map(waypoint => waypoint.height))
+    == [[6995, 6986, 6974], [7004, 7011, 7021]]
+}
+
 test "the glide path goes no further than the nest at dusk" {
   var today = Flight(sample_island())
   while today.ticks < 2875 { today.advance(keeps_clear(today)) }
@@ -62,7 +70,8 @@ test "on any island, letting go takes her along the glide path, and no plume is 
   wind: island.Wind,
   seed: u16,
 ) {
-  var rng = random.new(seed), today = Flight(island.Island(wind, random_stretches(seed)))
+  var rng = random.new(seed)
+  var today = Flight(island.Island(wind, random_stretches(seed)), goal: each(Goal.all))
   while today.status == :flying {
     (path, plumes) = (glide_path(today, 60), today.bird.plumes)
     var flown = List<Waypoint>()

@@ -201,4 +201,10 @@ pub fn Weather.draft_at(self, place: Place) -> Draft {
   @clouds.first_where(cloud => cloud.covers(place))?.draft() else :still
 }
 
+pub fn Weather.has_strong_updraft_at(self, place: Place) -> Bool {
+  claim result == any each in @clouds { each.is_over(place) and each.has_strong_updraft() }
+
+  @clouds.any(cloud => cloud.covers(place) and cloud.has_strong_updraft())
+}
+
 pub fn Weather.has_storm(self) -> Bool { @clouds.any(cloud => cloud.stage() != :fair) }

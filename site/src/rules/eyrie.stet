@@ -1,0 +1,6 @@
+// Each island can be flown for the nest, or for the eyrie that stands high above it. The eyrie is
+// up in thin air, where only her own weather can lift her.
+
+pub type Goal = nest | eyrie
+
+pub const thin_air = 6000
