@@ -3,4 +3,5 @@
 
 pub type Goal = nest | eyrie
 
+pub const height = 7600
 pub const thin_air = 6000

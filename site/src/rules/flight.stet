@@ -11,7 +11,8 @@ pub const circuits = 4
 pub const circuit_ticks = ring.length / bird.speed
 pub const dusk = circuits * circuit_ticks
 
-pub type Status = flying | home | grounded
+// She's `short` if she has flown all day for the eyrie, and finished too low for it.
+pub type Status = flying | home | short | grounded
 
 // A downstroke, and the water that it lifted. A feeble one gave her no lift.
 pub data Beat { tick: Int, place: Place, height: Int, water: Int, is_feeble: Bool }
@@ -54,10 +55,14 @@ pub type Flight {
   claim @distance <= @ticks * bird.speed
   // She is never inside the ground.
   claim @bird.height >= @island.elevation_at(@place)
-  // She is home just when she has flown all four circuits, which bring her back to the nest.
+  // She finishes just when she has flown all four circuits, which bring her back to the nest.
   claim @distance >= 0 and @place == (@island.nest + @distance) % ring.length
-  claim (@status == :home) == (@distance == 4 * ring.length)
-  claim if @status == :home { @place == @island.nest and @ticks >= dusk }
+  claim (@status is :home | :short) == (@distance == 4 * ring.length)
+  claim if @status is :home | :short { @place == @island.nest and @ticks >= dusk }
+  // She is then home, unless she's flying for the eyrie and is below it.
+  claim if @status is :home | :short {
+    (@status == :short) == (@goal == :eyrie and @bird.height < 7600)
+  }
   // Short of the nest, she flies on for just as long as she has a plume.
   claim if @status == :flying {
     @bird.plumes > 0 and @ticks < dusk and @distance == @ticks * bird.speed
@@ -149,7 +154,11 @@ fn Flight.fly(edit self, wants_beat: Bool) {
   }
 
   // The nest itself is safe to land on, however hard she comes in.
-  if @ticks >= dusk { @status = :home } else if @bird.plumes == 0 { @status = :grounded }
+  if @ticks >= dusk {
+    @status = if @goal == :eyrie and @bird.height < eyrie.height { :short } else { :home }
+  } else if @bird.plumes == 0 {
+    @status = :grounded
+  }
 }
 
 // Storms that are left at dusk rain themselves out overnight. Fair clouds keep their water.

@@ -127,6 +127,21 @@ test "a third scrape a tick short of the nest grounds her, and one on the nest i
   expect flight.status == status and flight.circuit() == 4
 }
 
+test "a third scrape on the nest itself leaves her short of the eyrie, and not grounded" {
+  var flight = Flight { ..about_to_scrape_at(2879), goal: :eyrie }
+  flight.advance(false)
+  expect flight.bird.plumes == 0 and flight.status == :short
+}
+
+test "on any island, finishing at 7600 is home and at 7599 is short" {
+  (height, status) = each((7600, Status.home), (7599, Status.short))
+  dawn = Flight(each(Level.all).island(), goal: :eyrie)
+  flier = bird.level_at(height + 5)
+  var flight = Flight { ..dawn, ticks: 2879, distance: 287900, place: 2900, bird: flier }
+  flight.advance(false)
+  expect (flight.bird.height, flight.status) == (height, status)
+}
+
 // She's about to fly over a full strip of lake, with a cloud of this much water and age above it.
 pub fn over_the_lake(flier: Bird, water: Int, age: Int = 90, goal: Goal = :eyrie) -> Flight {
   var flight = Flight(sample_island(wind: 0), goal: goal)

@@ -1,4 +1,5 @@
 import random
+import ./eyrie { Goal }
 import ./flight { Flight }
 import ./island { Island, Stretch, Wind, crag, hay, lake, marsh, meadow, orchard, village }
 
@@ -31,8 +32,8 @@ pub fn random_stretches(seed: u16) -> List<Stretch> {
   stretches
 }
 
-pub fn flown(island: Island, wants_beat: fn(Flight) -> Bool) -> Flight {
-  var flight = Flight(island)
+pub fn flown(island: Island, wants_beat: fn(Flight) -> Bool, goal: Goal = :nest) -> Flight {
+  var flight = Flight(island, goal: goal)
   while not flight.is_over() { flight.advance(wants_beat(flight)) }
   flight
 }

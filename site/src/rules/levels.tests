@@ -1,5 +1,5 @@
 import ./flight { Flight }
-import ./harvest
+import ./harvest { Harvest }
 import ./helpers { flown }
 import ./recordings
 
@@ -40,4 +40,19 @@ test "no island's harvest is made perfect just by holding the key down, or good 
 
 test "each island leads to the next, and the last to none" {
   expect Level.pippin.next() == :haymaker and Level.dry_teeth.next() is none
+}
+
+fn loads(today: Flight) -> Int { Harvest(today.island, today.weather).loads() }
+
+test "holding the key all day leaves her short of every eyrie, with no stars" {
+  days = Level.all.map(level => flown(level.island(), _ => true, goal: :eyrie))
+  expect days.all(today => today.status == :short and harvest.stars(today) == [])
+  expect days.map(today => today.bird.height) == [6469, 6120, 6347, 6189, 5952]
+  expect days.map(today => loads(today)) == [10, 20, 30, 30, 30]
+}
+
+test "holding the key all day still gets her home to every nest" {
+  days = Level.all.map(level => flown(level.island(), _ => true))
+  expect days.all(today => today.status == :home)
+  expect days.map(today => loads(today)) == [10, 24, 20, 30, 30]
 }
