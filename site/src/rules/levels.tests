@@ -1,11 +1,12 @@
+import ./eyrie { Goal }
 import ./flight { Flight }
 import ./harvest { Harvest }
 import ./helpers { flown }
 import ./recordings
 
-test "every island's recorded flight earns three stars, without a scrape" {
+test "every island's recorded flights earn three stars, without a scrape" {
   level = each(Level.all)
-  today = flown(level.island(), it => recordings.wants_beat(level, it))
+  today = flown(level.island(), it => recordings.wants_beat(level, it), goal: each(Goal.all))
   expect harvest.stars(today) == [:home, :good_harvest, :perfect_harvest]
   expect today.bird.plumes == 3
 }
@@ -55,4 +56,22 @@ test "holding the key all day still gets her home to every nest" {
   days = Level.all.map(level => flown(level.island(), _ => true))
   expect days.all(today => today.status == :home)
   expect days.map(today => loads(today)) == [10, 24, 20, 30, 30]
+}
+
+test "the eyrie's recordings finish at the heights that they were recorded with" {
+  heights = Level.all.map(level => {
+    flown(level.island(), it => recordings.wants_beat(level, it), goal: :eyrie).bird.height
+  })
+
+  expect heights == [8289, 7686, 8560, 8079, 8915]
+}
+
+test "without the last beat of Pippin Isle's recording, she loses the star for home and no more" {
+  today = flown(
+    Level.pippin.island(),
+    it => it.ticks != 2848 and recordings.wants_beat(:pippin, it),
+    goal: :eyrie,
+  )
+  expect (today.status, today.bird.height, loads(today)) == (:short, 6521, 54)
+  expect harvest.stars(today) == [:good_harvest, :perfect_harvest]
 }
