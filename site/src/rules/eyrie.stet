@@ -1,7 +1,11 @@
 // Each island can be flown for the nest, or for the eyrie that stands high above it. The eyrie is
 // up in thin air, where only her own weather can lift her.
+import ./ring
 
 pub type Goal = nest | eyrie
 
 pub const height = 7600
 pub const thin_air = 6000
+
+// The approach is this much of the end of her last circuit.
+pub const approach_length = 6 * ring.strip_length

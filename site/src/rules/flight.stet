@@ -11,6 +11,9 @@ pub const circuits = 4
 pub const circuit_ticks = ring.length / bird.speed
 pub const dusk = circuits * circuit_ticks
 
+// The first tick that she ends in the approach.
+pub const approach_tick = dusk - eyrie.approach_length / bird.speed
+
 // She's `short` if she has flown all day for the eyrie, and finished too low for it.
 pub type Status = flying | home | short | grounded
 
@@ -37,6 +40,10 @@ pub type Flight {
   pub readonly ticks: Int = 0,
   pub readonly status: Status = :flying,
   pub readonly beats: List<Beat> = [],
+  // Whether she has been under a strong updraft in the approach, at any height.
+  pub readonly has_met_updraft: Bool = false,
+  // The clouds that had a strong updraft at dusk. They may drift on after that.
+  pub readonly dusk_updrafts: List<Cloud> = [],
 }
   // Flapping over dry ground never makes a cloud.
   claim every beat in @beats {
@@ -71,7 +78,7 @@ pub type Flight {
 
 pub fn Flight.new(island: Island, goal: Goal = :nest) -> Flight {
   claim result.island == island and result.goal == goal
-  claim result.ticks == 0 and result.beats.is_empty()
+  claim result.ticks == 0 and result.beats.is_empty() and not result.has_met_updraft
   claim result.status == :flying and result.bird.plumes == 3
   claim result.weather == Weather.at_dawn(island)
 
@@ -130,12 +137,23 @@ pub fn Flight.advance(edit self, wants_beat: Bool) {
     @weather == (old @weather).after_tick() and @beats == old @beats
   }
 
+  // The approach is the last six strips that she flies, both ends included.
+  claim if old @status == :flying and @distance >= 4 * ring.length - 6000 {
+    @has_met_updraft == (old @has_met_updraft or (old @weather).has_strong_updraft_at(@place))
+  } else {
+    @has_met_updraft == old @has_met_updraft
+  }
+
+  claim @dusk_updrafts
+    == (if old @ticks + 1 == dusk { @weather.strong_updrafts() } else { old @dusk_updrafts })
+
   claim if not old @is_over() { (@fresh_beat() is not none) == is_downstroke }
   claim if old @is_over() { identical(self, old self) } else { @ticks == old @ticks + 1 }
 
   if @is_over() { return }
   if @status == :flying { @fly(wants_beat) } else { @ticks += 1 }
   @weather.advance()
+  if @ticks == dusk { @dusk_updrafts = @weather.strong_updrafts() }
 }
 
 fn Flight.fly(edit self, wants_beat: Bool) {
@@ -146,6 +164,7 @@ fn Flight.fly(edit self, wants_beat: Bool) {
   @ticks += 1
   @place = ahead
   @distance += bird.speed
+  if @ticks >= approach_tick and @weather.has_strong_updraft_at(@place) { @has_met_updraft = true }
   @bird.fly(wants_beat, air, @island.elevation_at(@place))
   if @bird.is_on_downstroke() {
     water = @weather.beat(@place, @bird.height)

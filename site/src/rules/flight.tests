@@ -142,15 +142,34 @@ test "on any island, finishing at 7600 is home and at 7599 is short" {
   expect (flight.bird.height, flight.status) == (height, status)
 }
 
-// She's about to fly over a full strip of lake, with a cloud of this much water and age above it.
-pub fn over_the_lake(flier: Bird, water: Int, age: Int = 90, goal: Goal = :eyrie) -> Flight {
-  var flight = Flight(sample_island(wind: 0), goal: goal)
-  while flight.place < 15000 { flight.advance(keeps_clear(flight)) }
-  var sky = Weather.at_dawn(flight.island)
-  for _ in 0..water / 2 { _ = sky.beat(14500, 5000) }
+// She's put this far into a flight for the eyrie. Its one cloud was raised at `place`, `age` ticks
+// ago.
+pub fn under_way(
+  island: Island,
+  ticks: Int,
+  flier: Bird,
+  place: Place,
+  water: Int,
+  age: Int = 90,
+) -> Flight {
+  var sky = Weather.at_dawn(island)
+  for _ in 0..water / 2 { _ = sky.beat(place, 5000) }
   for _ in 0..age { sky.advance() }
-  beat = Beat { tick: 125, place: 14500, height: 5000, water, is_feeble: false }
-  Flight { ..flight, weather: sky, bird: flier, beats: [beat] }
+  Flight {
+    island,
+    goal: :eyrie,
+    weather: sky,
+    bird: flier,
+    place: ring.wrap(island.nest + ticks * bird.speed),
+    distance: ticks * bird.speed,
+    ticks,
+    beats: [Beat { tick: 1, place, height: 5000, water, is_feeble: false }],
+  }
+}
+
+// She's about to fly over a full strip of lake, under a cloud of this much water.
+pub fn over_the_lake(flier: Bird, water: Int, age: Int = 90) -> Flight {
+  under_way(sample_island(wind: 0), 850, flier, 14500, water, age: age)
 }
 
 test "in thin air a downstroke lifts water as ever, but lifts her only in a strong updraft" {
@@ -182,7 +201,8 @@ test "in thin air a big cloud lifts her only once it has settled, and until it r
 }
 
 test "a flight for the nest has no thin air" {
-  var flight = over_the_lake(bird.level_at(6000, is_downstroke_next: true), 6, goal: :nest)
+  var flight = over_the_lake(bird.level_at(6000, is_downstroke_next: true), 6)
+  flight.goal = :nest
   flight.advance(false)
   expect flight.bird.height == 6234
 }

@@ -207,4 +207,10 @@ pub fn Weather.has_strong_updraft_at(self, place: Place) -> Bool {
   @clouds.any(cloud => cloud.covers(place) and cloud.has_strong_updraft())
 }
 
+pub fn Weather.strong_updrafts(self) -> List<Cloud> {
+  claim result == @clouds.filter(each => each.has_strong_updraft())
+
+  @clouds.filter(cloud => cloud.has_strong_updraft())
+}
+
 pub fn Weather.has_storm(self) -> Bool { @clouds.any(cloud => cloud.stage() != :fair) }
