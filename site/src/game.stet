@@ -1,4 +1,5 @@
 // The state of the game, and all the ways in which it changes.
+import ./rules/eyrie { Goal }
 import ./rules/flight { Flight }
 import ./rules/harvest { Harvest }
 import ./rules/levels { Level }
@@ -16,8 +17,11 @@ const title_tick = 745
 pub type Phase = title | perched | flying | evening | harvest
 
 pub var level = Level.pippin
-pub var today = title_flight(Level.pippin)
+pub var today = title_flight(Level.pippin, :nest)
 pub var phase = Phase.title
+
+// Each flight takes its goal from the one before, so the player's choice lasts until the next.
+pub live goal = @today.goal
 
 pub var is_paused = false
 
@@ -32,7 +36,7 @@ pub var flight_number = 0
 var evening_seconds = 0.0
 
 // Only a beat that lifts water can change this, so it isn't worked out again at every tick.
-pub var forecast = outlook.forecast(title_flight(Level.pippin))
+pub var forecast = outlook.forecast(title_flight(Level.pippin, :nest))
 
 // How much of the next tick has already gone by.
 pub var tick_share = 0.0
@@ -46,23 +50,23 @@ var is_tap_waiting = false
 
 // The player may leave as soon as she's down, so her loads and her homecoming are saved by then.
 tested claim if not @is_replay and @today.status != :flying {
-  saved.best_scores.on(@level) is some(best)
+  saved.best_score(@level, @goal) is some(best)
     and best.loads >= Harvest(@level.island(), @forecast).loads()
     and (best.stars > 0 or @today.status != :home)
 }
 
-pub fn begin(chosen: Level) { open(chosen, Flight(chosen.island()), :perched) }
+pub fn begin(chosen: Level) { open(chosen, Flight(chosen.island(), goal: @goal), :perched) }
 
 pub fn watch() {
-  open(@level, Flight(@level.island()), :flying, is_recorded: true)
+  open(@level, Flight(@level.island(), goal: @goal), :flying, is_recorded: true)
 }
 
-pub fn show_title() {
-  open(@level, title_flight(@level), :title, is_recorded: true)
+pub fn show_title(flying_for: Goal) {
+  open(@level, title_flight(@level, flying_for), :title, is_recorded: true)
 }
 
-fn title_flight(shown: Level) -> Flight {
-  var recorded = Flight(shown.island())
+fn title_flight(shown: Level, flying_for: Goal) -> Flight {
+  var recorded = Flight(shown.island(), goal: flying_for)
   for _ in 0..title_tick { recorded.advance(recordings.wants_beat(shown, recorded)) }
   recorded
 }
@@ -103,7 +107,7 @@ pub fn pass_time(seconds: F64) {
     :title => {
       run_ticks(seconds)
       if @today.status != :flying {
-        open(@level, Flight(@level.island()), :title, is_recorded: true)
+        open(@level, Flight(@level.island(), goal: @goal), :title, is_recorded: true)
       }
     }
     :flying => {
@@ -124,7 +128,7 @@ fn end_flight() {
 // An early fall leaves more of the day to get through.
 fn pass_evening(seconds: F64) {
   @evening_seconds += seconds
-  haste = if @today.status == :home { 9.0 } else { 27.0 }
+  haste = if @today.status == :grounded { 27.0 } else { 9.0 }
   run_ticks(if @evening_seconds < landing_seconds { seconds } else { haste * seconds })
   if @today.is_over() and @evening_seconds >= shortest_evening_seconds { @phase = :harvest }
 }

@@ -21,6 +21,7 @@ header {
 hgroup { text-shadow: 0 1px 6px #16204a99 }
 h1 { font-size: clamp(1.2rem, 2.4vw, 1.8rem); color: inherit }
 hgroup p { margin: 0; color: inherit; font-weight: 600 }
+.goal { font-style: italic }
 .wind { display: flex; gap: 0.35em; align-items: center; font-size: 0.9rem; font-weight: 400 }
 
 .controls { display: flex; gap: 0.4rem; pointer-events: auto }
@@ -115,6 +116,7 @@ footer {
 .changing { background: repeating-linear-gradient(120deg, var(--changing) 0 4px, #0000 4px 7px) }
 
 @media (width < 60rem) {
+  hgroup p, .wind { font-size: 0.85rem; line-height: 1.2 }
   .tile { padding: 0.35rem 0.5rem; font-size: 0.72rem }
   .prompt { font-size: 0.85rem }
 }

@@ -16,6 +16,7 @@ pub view Hud() {
     <header>
       <hgroup>
         <h1>{game.level.title}</h1>
+        <p class="goal">{game.goal.title}</p>
         <p class="circuit">"Circuit {game.today.circuit()} of {flight.circuits}"</p>
         <p class="wind"><Icon name={icons.wind}/>{wind_words(game.today.island.wind)}</p>
       </hgroup>
@@ -77,7 +78,11 @@ view Prompt() {
   } else if game.phase == :evening {
     <p class="prompt">
       <strong>
-        if game.today.status == :home { "Home!" } else { "She's down." }
+        match game.today.status {
+          :home => "Home!"
+          :short => "She's short of the eyrie."
+          else => "She's down."
+        }
       </strong>
       if game.today.weather.has_storm() { "The last storms rain themselves out." }
     </p>

@@ -9,7 +9,8 @@ with test_tabs
 
 test "on the nest, the gauges show the island as it is at dawn" {
   tab = open_on_the_nest()
-  expect tab.texts(css("hgroup > *")) == ["Pippin Isle", "Circuit 1 of 4", "Breeze behind her"]
+  expect tab.texts(css("hgroup > *"))
+    == ["Pippin Isle", "For the nest", "Circuit 1 of 4", "Breeze behind her"]
   expect tab.texts(css(".fields strong")) == ["Pippin Vale", "Plum Hollow", "Home Mead"]
   expect tab.texts(css(".fields .state")) == ["0 of 24", "0 of 20", "Keep dry"]
   expect strength(tab) == 10 and tab.count(css(".plumes .lit")) == 3

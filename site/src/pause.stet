@@ -23,7 +23,7 @@ pub view PauseDialog() {
     <div class="row">
       <button class="primary" autofocus on.click={game.resume()}>"Fly on"</button>
       <button on.click={game.begin(game.level)}>"Start over"</button>
-      <button on.click={game.show_title()}>"Islands"</button>
+      <button on.click={game.show_title(game.goal)}>"Islands"</button>
     </div>
     <help.Rules/>
     <p class="muted">"In flight, P pauses, R starts over and M mutes."</p>

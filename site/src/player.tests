@@ -1,5 +1,6 @@
 // What the page tests share.
 import test_tabs { BrowserTab, css, open_tab, wait }
+import ./rules/eyrie { Goal }
 
 // Frames are drawn without a GPU here, so a small window with few of them keeps the tests quick.
 pub fn open_title() -> BrowserTab {
@@ -9,8 +10,9 @@ pub fn open_title() -> BrowserTab {
   tab
 }
 
-pub fn open_on_the_nest(island: Str = "Pippin Isle") -> BrowserTab {
+pub fn open_on_the_nest(island: Str = "Pippin Isle", goal: Goal = :nest) -> BrowserTab {
   tab = open_title()
+  if goal == :eyrie { tab.click("For the eyrie") }
   tab.click(css("nav button", showing: island))
   wait(200ms)
   tab

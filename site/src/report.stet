@@ -13,7 +13,7 @@ pub view Report() {
   <section class="report" aria-label="Harvest">
     <hgroup>
       <p>
-        {game.level.title} if game.is_replay { ", as recorded" }
+        "{game.level.title}, for the {game.goal.name}" if game.is_replay { ", as recorded" }
       </p>
       // The heading takes the focus, so that a late press of Space doesn't set off a button.
       <h1 tabindex="-1" autofocus>{headline()}</h1>
@@ -46,12 +46,16 @@ view Choices() {
       <button class.primary={@is_won} on.click={game.begin(next)}>"Next island"</button>
     }
     <button on.click={game.watch()}>"Watch a perfect flight"</button>
-    <button on.click={game.show_title()}>"Islands"</button>
+    <button on.click={game.show_title(game.goal)}>"Islands"</button>
   </footer>
 }
 
 fn headline() -> Text {
-  if game.today.status == :home { "Home by dusk" } else { "Down on circuit {game.today.circuit()}" }
+  match game.today.status {
+    :home => "Home by dusk"
+    :short => "Short of the eyrie"
+    else => "Down on circuit {game.today.circuit()}"
+  }
 }
 
 view Stars(gathered: Harvest) {
@@ -72,6 +76,7 @@ view Stars(gathered: Harvest) {
 
 fn goal(star: Star, gathered: Harvest) -> Text {
   match star {
+    :home if game.goal == :eyrie => "Up to the eyrie"
     :home => "Back to the nest"
     :good_harvest => "{gathered.good_loads()} loads or more"
     :perfect_harvest => "A perfect harvest"

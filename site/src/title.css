@@ -33,6 +33,12 @@ h2 { outline: none }
 .actions .primary { box-shadow: 0 4px 18px #16204a80 }
 .actions .primary:focus-visible { outline: 3px solid #fff; outline-offset: 2px }
 
+/* The two goals are halves of one pill. */
+.goals { padding: 0.25rem; border-radius: 2rem; background: var(--glass) }
+.actions .goals button { padding: 0.5rem 1rem; background: none; font-size: 0.95rem }
+.actions .goals button:hover { background: #33408a }
+.actions .goals button[aria-pressed=true] { background: var(--gold); color: #1c2450 }
+
 nav { display: flex; flex-wrap: wrap; gap: 0.5rem; justify-content: center; width: 100% }
 
 nav button {
@@ -58,4 +64,5 @@ nav button {
   nav { gap: 0.35rem }
   nav button { width: 7.4rem; padding: 0.35rem 0.1rem; font-size: 0.75rem }
   .actions button { padding: 0.5rem 1.1rem; font-size: 1rem }
+  .actions .goals button { min-height: 0; padding: 0.3rem 0.6rem; font-size: 0.82rem }
 }

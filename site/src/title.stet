@@ -3,6 +3,7 @@ import icons { Icon }
 import widgets/dialog
 import ./game
 import ./help
+import ./rules/eyrie { Goal }
 import ./rules/harvest { Star }
 import ./rules/levels { Level }
 import ./saved
@@ -16,6 +17,7 @@ pub view Title() {
       <p>"Her wingbeats raise storms. Water the orchards, spare the hay, and get home."</p>
     </hgroup>
     <div class="row actions">
+      <GoalChoice/>
       <button class="primary" autofocus on.click={game.begin(game.level)}>
         "Fly {game.level.title}"
       </button>
@@ -34,8 +36,22 @@ pub view Title() {
   }
 }
 
+view GoalChoice() {
+  <div class="segmented goals" role="group" aria-label="What to fly for">
+    for goal in Goal.all {
+      <button
+        class="glass"
+        aria-pressed={goal == game.goal}
+        on.click={if goal != game.goal { game.show_title(goal) }}
+      >
+        {goal.title}
+      </button>
+    }
+  </div>
+}
+
 view IslandButton(level: Level) {
-  live best = saved.best_scores.on(level)
+  live best = saved.best_score(level, game.goal)
   live stars = @best?.stars else 0
 
   <button class="glass" on.click={game.begin(level)}>

@@ -13,7 +13,8 @@ test "Space on the title screen goes to the first island, and doesn't take off" 
 
 test "an island's button opens that island, and Islands leads back" {
   tab = open_on_the_nest(island: "Contrary Isle")
-  expect tab.texts(css("hgroup > *")) == ["Contrary Isle", "Circuit 1 of 4", "Breeze against her"]
+  expect tab.texts(css("hgroup > *"))
+    == ["Contrary Isle", "For the nest", "Circuit 1 of 4", "Breeze against her"]
   expect tab.texts(css(".fields .state")) == ["Keep dry", "0 of 28", "Keep dry", "0 of 24"]
   tab.click("Pause")
   tab.click("Islands")

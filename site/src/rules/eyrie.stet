@@ -2,7 +2,10 @@
 // up in thin air, where only her own weather can lift her.
 import ./ring
 
-pub type Goal = nest | eyrie
+pub table Goal | title: Str {
+  nest | "For the nest"
+  eyrie | "For the eyrie"
+}
 
 pub const height = 7600
 pub const thin_air = 6000
