@@ -6,16 +6,23 @@ import ./camera { Camera, Point }
 import ./color { hex }
 import ./paint { Pen, disc, oval }
 import ./props { Prop }
+import ./spire
 
 pub fn draw(pen: Pen, camera: Camera, prop: Prop, gathered: Harvest, seconds: F64) {
-  scale = camera.scale_at(prop.spot) / 1000.0 * (0.92 + 0.2 * prop.variety)
-  paint.stamp(pen, camera.project(prop.spot), scale, () => match prop.kind {
+  var spot = prop.spot
+  if prop.kind is :eyrie(top) {
+    spire.draw(pen, camera, prop.spot, top)
+    spot = top
+  }
+
+  scale = camera.scale_at(spot) / 1000.0 * (0.92 + 0.2 * prop.variety)
+  paint.stamp(pen, camera.project(spot), scale, () => match prop.kind {
     :pine => pine(pen, prop.variety)
     :reeds => reeds(pen)
     :sheep => sheep(pen, prop.variety)
     :cottage => cottage(pen, prop.variety)
     :windmill => windmill(pen, seconds)
-    :nest => nest(pen)
+    :nest | :eyrie(_) => nest(pen)
     :crop(field, _) if gathered.yields[field].field.crop == :hay =>
       haystack(pen, prop.is_thriving(gathered))
     :crop(_, _) => fruit_tree(pen, prop.is_thriving(gathered))

@@ -7,12 +7,20 @@ import ./camera { Camera, Point }
 import ./color { white }
 import ./paint { Pen }
 import ./plumage
-import ./space { ground_height }
+import ./space { Spot, ground_height }
+import ./spire
 
 const bird_size = 0.00088
 const glide_ticks = 66
 
-pub type Flyer { pub readonly place: F64, height: F64, wing: F64 = 0.0, tilt: F64 = 0.0 }
+pub type Flyer {
+  pub readonly place: F64,
+  height: F64,
+  wing: F64 = 0.0,
+  tilt: F64 = 0.0,
+  // How far she has left the ring for the eyrie, from 0 to 1.
+  settled: F64 = 0.0,
+}
 
 pub fn Flyer.new(today: Flight) -> Flyer {
   Flyer { place: F64(today.place), height: F64(today.bird.height) }
@@ -24,7 +32,13 @@ fn is_airborne(today: Flight) -> Bool { today.status == :flying and today.ticks 
 pub fn Flyer.follow(edit self, today: Flight, tick_share: F64, elapsed: F64) {
   if not is_airborne(today) {
     (@place, @wing, @tilt) = (F64(today.place), 1.5, 0.35)
-    @height += (ground_height(today.island, @place) - @height) * space.easing(4.0, elapsed)
+    share = space.easing(4.0, elapsed)
+    if today.goal == :eyrie and today.status == :home {
+      @settled += (1.0 - @settled) * share
+    } else {
+      @height += (ground_height(today.island, @place) - @height) * share
+    }
+
     return
   }
 
@@ -36,10 +50,19 @@ pub fn Flyer.follow(edit self, today: Flight, tick_share: F64, elapsed: F64) {
   @tilt += ((climb / 330.0).clamp(-0.4, 0.4) - @tilt) * space.easing(7.0, elapsed)
 }
 
+fn Flyer.spot(self, today: Flight) -> Spot {
+  on_ring = space.on_ring(@place, height: @height)
+  on_ring + (spire.top(today.island) - on_ring) * @settled
+}
+
+fn Flyer.has_landed(self, today: Flight) -> Bool {
+  @settled > 0.85
+    or (not is_airborne(today) and @height < ground_height(today.island, @place) + 300.0)
+}
+
 pub fn Flyer.draw(self, pen: Pen, camera: Camera, today: Flight, seconds: F64) {
-  spot = space.on_ring(@place, height: @height)
-  has_landed = not is_airborne(today) and @height < ground_height(today.island, @place) + 300.0
-  pose = if has_landed {
+  spot = @spot(today)
+  pose = if @has_landed(today) {
     plumage.standing(seconds, today.bird.plumes)
   } else {
     plumage.flying(@wing, @tilt, today.bird.plumes)

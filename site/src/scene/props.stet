@@ -1,12 +1,22 @@
 // The things that stand on the island. An orchard has one tree for each unit of rain that it wants,
 // and a hayfield has one stack for each load, so the land itself shows the score.
+import ../rules/eyrie { Goal }
 import ../rules/harvest { Harvest }
 import ../rules/island { Field, Island }
 import ./patches { Patch }
 import ./space { Spot, scatter }
+import ./spire
 import ./terrain { Facet }
 
-pub type Kind = pine | reeds | sheep | cottage | windmill | nest | crop(field: Int, rank: Int)
+pub type Kind =
+  | pine
+  | reeds
+  | sheep
+  | cottage
+  | windmill
+  | nest
+  | eyrie(top: Spot)
+  | crop(field: Int, rank: Int)
 
 // `variety` is from 0 to 1, and keeps things of one kind from all looking alike.
 pub data Prop { kind: Kind, spot: Spot, variety: F64 }
@@ -16,12 +26,16 @@ pub fn Prop.is_thriving(self, gathered: Harvest) -> Bool {
   @kind is :crop(field, rank) and rank < gathered.yields[field].loads
 }
 
-pub fn all_of(island: Island, slopes: [Facet]) -> List<Prop> {
+pub fn all_of(island: Island, goal: Goal, slopes: [Facet]) -> List<Prop> {
   var props = forest(slopes)
   for index, field in island.fields { props.append(crops(field, index)) }
   for patch in patches.all_of(island) { props.append(dwellers(patch)) }
   perch = space.on_ring(F64(island.nest), height: F64(island.elevation_at(island.nest)))
   props.push(Prop { kind: :nest, spot: perch, variety: 0.0 })
+  if goal == :eyrie {
+    props.push(Prop { kind: :eyrie(spire.top(island)), spot: spire.foot(island), variety: 0.0 })
+  }
+
   props
 }
 

@@ -45,12 +45,12 @@ pub type Scene {
 pub fn Scene.new(today: Flight, framing: Framing, width: F64, height: F64) -> Scene {
   turn = space.angle_of(F64(today.place) + lead)
   camera = Camera(framing.shot(width, height), turn, width, height)
-  Scene { scenery: Scenery.of(today.island), flyer: Flyer(today), camera }
+  Scene { scenery: Scenery.of(today.island, today.goal), flyer: Flyer(today), camera }
 }
 
 // The camera stays where it was, so that it swoops in to the new flight.
 pub fn Scene.start_over(edit self, today: Flight) {
-  @scenery = Scenery.of(today.island)
+  @scenery = Scenery.of(today.island, today.goal)
   @flyer = Flyer(today)
   @billows.clear()
 }

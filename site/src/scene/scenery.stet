@@ -1,4 +1,5 @@
 // All that stays put on an island. It's built once, and drawn from a new angle in every frame.
+import ../rules/eyrie { Goal }
 import ../rules/harvest { Harvest }
 import ../rules/island { Island }
 import ./backdrop
@@ -11,11 +12,11 @@ import ./terrain { Terrain }
 
 pub type Scenery { terrain: Terrain, patches: List<Patch>, props: List<Prop> }
 
-pub fn Scenery.of(island: Island) -> Scenery {
+pub fn Scenery.of(island: Island, goal: Goal) -> Scenery {
   land = Terrain.of(island)
   Scenery {
     patches: patches.all_of(island),
-    props: props.all_of(island, land.highland),
+    props: props.all_of(island, goal, land.highland),
     terrain: land,
   }
 }
