@@ -1,5 +1,8 @@
 // What's between the clouds and the ground: mist, drafts and rain.
 import browser
+import ../rules/cloud { Cloud }
+import ../rules/eyrie { Goal }
+import ../rules/flight { Flight }
 import ../rules/island { Island }
 import ../rules/ring
 import ../rules/weather { enough_mist, mist_top }
@@ -32,13 +35,13 @@ pub fn draw_mist(pen: Pen, camera: Camera, strip: Int, units: Int, seconds: F64)
 pub fn draw_beneath(
   pen: Pen,
   camera: Camera,
-  island: Island,
+  today: Flight,
   billow: Billow,
   seconds: F64,
   has_lightning: Bool,
 ) {
   if billow.is_gone { return }
-  ground = space.ground_height(island, billow.place)
+  ground = space.ground_height(today.island, billow.place)
   below = space.on_ring(billow.place, height: ground)
   (foot, reach) = (camera.project(below), 0.75 * billow.size() * camera.scale_at(below))
   if ground == 0.0 {
@@ -47,24 +50,31 @@ pub fn draw_beneath(
 
   match billow.cloud.draft() {
     :still => return
-    :up => draw_draft(pen, camera, island, billow, 0.3 * seconds, 1.0)
+    :up => draw_draft(pen, camera, today, billow, 0.3 * seconds, 1.0)
     :down => {
       draw_rain(pen, camera, billow.place, ground, seconds)
       if has_lightning { draw_lightning(pen, camera, billow, seconds) }
-      draw_draft(pen, camera, island, billow, -0.7 * seconds, -1.0)
+      draw_draft(pen, camera, today, billow, -0.7 * seconds, -1.0)
     }
   }
 }
 
+// A small cloud's updraft doesn't reach into thin air.
+fn draft_top(goal: Goal, above: Cloud) -> F64 {
+  is_weak = above.draft() == :up and not above.has_strong_updraft()
+  if goal == :eyrie and is_weak { F64(eyrie.thin_air) } else { base_height }
+}
+
 // Columns of arrowheads span the cloud, as its draft does. `direction` is 1 for up and -1 for down.
-fn draw_draft(pen: Pen, camera: Camera, island: Island, billow: Billow, flow: F64, direction: F64) {
+fn draw_draft(pen: Pen, camera: Camera, today: Flight, billow: Billow, flow: F64, direction: F64) {
   (fill, edge) = if direction > 0.0 { ("#fff0a8", "#9a6a1440") } else { ("#b9ccff", "#232a5c") }
+  top = draft_top(today.goal, billow.cloud)
   for column in 0..4 {
     place = billow.place + billow.radius * (F64(column) - 1.5) * 0.58
-    ground = space.ground_height(island, place)
+    ground = space.ground_height(today.island, place)
     for arrow in 0..3 {
       share = (flow + F64(arrow) / 3.0 + F64(column % 2) / 6.0).floor_mod(1.0)
-      spot = space.on_ring(place, height: ground + (base_height - ground) * share)
+      spot = space.on_ring(place, height: ground + (top - ground) * share)
       (tip, size) = (camera.project(spot), 0.017 * camera.scale_at(spot))
       (left, right) =
         (Point { x: -size, y: direction * size }, Point { x: size, y: direction * size })
@@ -128,4 +138,11 @@ pub fn draw_due_rain(pen: Pen, camera: Camera, island: Island, strip: Int, units
     offset = Point { x: 2.5 * F64(unit % 3 - 1), y: -1.0 - 3.2 * F64(unit / 3) }
     paint.drop(pen, foot + offset * radius, radius, fill)
   }
+}
+
+test "in a flight for the eyrie, only a small cloud's rising marks stop at thin air" {
+  small = Cloud { id: 0, place: 0, water: 6, age: 600 }
+  clouds = [small, Cloud { ..small, water: 8 }, Cloud { ..small, storm_age: 540 }]
+  expect clouds.map(each => draft_top(:eyrie, each)) == [6000.0, base_height, base_height]
+  expect draft_top(:nest, small) == base_height
 }

@@ -6,7 +6,7 @@ import ../rules/outlook
 import ./camera { Camera, Point }
 import ./color { white }
 import ./paint { Pen }
-import ./plumage
+import ./plumage { Pose }
 import ./space { Spot, ground_height }
 import ./spire
 
@@ -17,6 +17,7 @@ pub type Flyer {
   pub readonly place: F64,
   height: F64,
   wing: F64 = 0.0,
+  feebleness: F64 = 0.0,
   tilt: F64 = 0.0,
   // How far she has left the ring for the eyrie, from 0 to 1.
   settled: F64 = 0.0,
@@ -28,10 +29,16 @@ pub fn Flyer.new(today: Flight) -> Flyer {
 
 fn is_airborne(today: Flight) -> Bool { today.status == :flying and today.ticks > 0 }
 
+// Until the downstroke, the air that she's in is the best guess.
+fn is_beat_feeble(today: Flight) -> Bool {
+  if today.bird.wing < bird.downstroke_tick { return not today.air_at(today.place).has_lift }
+  today.beats.last()?.is_feeble else false
+}
+
 // Screens are faster than the rules' ticks, so she's drawn `tick_share` of the way to the next one.
 pub fn Flyer.follow(edit self, today: Flight, tick_share: F64, elapsed: F64) {
   if not is_airborne(today) {
-    (@place, @wing, @tilt) = (F64(today.place), 1.5, 0.35)
+    (@place, @wing, @feebleness, @tilt) = (F64(today.place), 1.5, 0.0, 0.35)
     share = space.easing(4.0, elapsed)
     if today.goal == :eyrie and today.status == :home {
       @settled += (1.0 - @settled) * share
@@ -47,6 +54,8 @@ pub fn Flyer.follow(edit self, today: Flight, tick_share: F64, elapsed: F64) {
   height = F64(today.bird.height) + climb * tick_share
   @height = height.clamp(ground_height(today.island, @place), F64(bird.ceiling))
   @wing = if today.bird.wing == 0 { 0.0 } else { F64(today.bird.wing) + tick_share }
+  feebleness = if is_beat_feeble(today) { 1.0 } else { 0.0 }
+  @feebleness += (feebleness - @feebleness) * space.easing(30.0, elapsed)
   @tilt += ((climb / 330.0).clamp(-0.4, 0.4) - @tilt) * space.easing(7.0, elapsed)
 }
 
@@ -60,14 +69,14 @@ fn Flyer.has_landed(self, today: Flight) -> Bool {
     or (not is_airborne(today) and @height < ground_height(today.island, @place) + 300.0)
 }
 
+fn Flyer.pose(self, today: Flight, seconds: F64) -> Pose {
+  if @has_landed(today) { return plumage.standing(seconds, today.bird.plumes) }
+  plumage.flying(@wing, @feebleness, @tilt, today.bird.plumes)
+}
+
 pub fn Flyer.draw(self, pen: Pen, camera: Camera, today: Flight, seconds: F64) {
   spot = @spot(today)
-  pose = if @has_landed(today) {
-    plumage.standing(seconds, today.bird.plumes)
-  } else {
-    plumage.flying(@wing, @tilt, today.bird.plumes)
-  }
-
+  pose = @pose(today, seconds)
   if is_airborne(today) {
     @draw_shadow(pen, camera, today)
     draw_glide_path(pen, camera, today)

@@ -24,8 +24,9 @@ const crest = "M74-60C62-76 44-80 26-76C42-72 48-68 52-64C42-66 34-64 26-59C40-5
 const wrist = 85.0
 const feathers_per_wing = 13
 
-// `wing` is how many ticks she is into a beat, and needn't be whole.
-pub fn flying(wing: F64, tilt: F64, plumes: Int) -> Pose {
+// `wing` is how many ticks she is into a beat, and needn't be whole. As `feebleness` goes from 0 to
+// 1, the stroke shrinks to a shiver.
+pub fn flying(wing: F64, feebleness: F64, tilt: F64, plumes: Int) -> Pose {
   (top, bottom, end) = (F64(downstroke_tick), F64(downstroke_tick) + 6.0, F64(beat_ticks))
   half_turns = if wing < top {
     0.5 * wing / top
@@ -37,8 +38,10 @@ pub fn flying(wing: F64, tilt: F64, plumes: Int) -> Pose {
 
   // The hand trails behind the arm, which is what makes a wing look supple.
   phase = pi * half_turns
-  arm = 0.06 + 1.05 * phase.sin()
-  Pose { arm, hand: arm - 0.7 * phase.cos() * (phase / 2.0).sin(), tilt, plumes }
+  sweep = 1.0 - 0.8 * feebleness
+  arm = 0.06 + 1.05 * sweep * phase.sin()
+  shiver = 0.3 * feebleness * (5.0 * phase).sin()
+  Pose { arm, hand: arm + shiver - 0.7 * sweep * phase.cos() * (phase / 2.0).sin(), tilt, plumes }
 }
 
 pub fn standing(seconds: F64, plumes: Int) -> Pose {

@@ -13,6 +13,7 @@ import ./camera { Camera, Point }
 import ./chart
 import ./flyer { Flyer }
 import ./framing { Framing }
+import ./guides
 import ./paint { Pen }
 import ./patches
 import ./scenery { Scenery }
@@ -123,6 +124,7 @@ pub fn Scene.draw(self, pen: Pen, today: Flight, forecast: Weather, has_lightnin
     for field in today.island.fields { patches.draw_name(pen, @camera, field) }
     wake.draw(pen, @camera, today, @tick_share)
     backdrop.tint(pen, @camera, day)
+    if today.goal == :eyrie { guides.draw_thin_air(pen, @camera) }
     @flyer.draw(pen, @camera, today, @seconds)
     if @pin is some(pin) { pin.billow.draw_badge(pen, @camera, pin.center) }
   })
@@ -156,7 +158,7 @@ fn Scene.draw_weather(
   var billows = @billows.filter(each => @side_of(each.base()) == side)
   billows.sort_by(each => @camera.forwardness(each.base()))
   for each in billows {
-    air.draw_beneath(pen, @camera, today.island, each, @seconds, has_lightning)
+    air.draw_beneath(pen, @camera, today, each, @seconds, has_lightning)
     each.draw(pen, @camera, @seconds)
     is_pinned = each.cloud.id == @pin?.billow.cloud.id
     if not is_pinned { each.draw_badge(pen, @camera, each.badge_center(@camera)) }

@@ -15,14 +15,19 @@ pub fn draw(pen: Pen, camera: Camera, today: Flight, tick_share: F64) {
   for beat in reverse today.beats {
     age = (F64(today.ticks - beat.tick) + tick_share) / beat_ticks_shown
     if age >= 1.0 { break }
-    draw_gust(pen, camera, beat, age)
+    if beat.is_feeble {
+      draw_fizzle(pen, camera, beat, age)
+    } else {
+      draw_gust(pen, camera, beat, age)
+    }
+
     if beat.water > 0 { draw_vapor(pen, camera, beat, age) }
   }
 
   if today.status == :flying and today.bird.scramble > 0 { draw_scrape(pen, camera, today) }
 }
 
-// Every downstroke pushes a ring of air down, whether or not it lifts any water.
+// A downstroke that lifts her pushes a ring of air down, whether or not it lifts any water.
 fn draw_gust(pen: Pen, camera: Camera, beat: Beat, age: F64) {
   spot = space.on_ring(F64(beat.place), height: max(F64(beat.height) - 1500.0 * age.sqrt(), 0.0))
   (center, radius) = (camera.project(spot), (0.03 + 0.08 * age.sqrt()) * camera.scale_at(spot))
@@ -31,6 +36,17 @@ fn draw_gust(pen: Pen, camera: Camera, beat: Beat, age: F64) {
   pen.stroke_style = white.css(opacity: 0.7 * (1.0 - age).powi(2))
   pen.line_width = 2.5
   pen.stroke()
+}
+
+// A feeble one leaves a few gray wisps, which go nowhere.
+fn draw_fizzle(pen: Pen, camera: Camera, beat: Beat, age: F64) {
+  for wisp in 0..3 {
+    place = F64(beat.place) + F64(wisp - 1) * (150.0 + 150.0 * age)
+    spot =
+      space.on_ring(place, height: F64(beat.height) - 500.0 - 200.0 * scatter(wisp, b: beat.tick))
+    (center, radius) = (camera.project(spot), 0.009 * camera.scale_at(spot))
+    paint.disc(pen, center.x, center.y, radius, hex(0xb9bfcc).css(opacity: 1.0 - age))
+  }
 }
 
 // Vapor spirals up from the water to the clouds.
