@@ -5,6 +5,7 @@ import ./rules/harvest { Harvest }
 import ./rules/levels { Level }
 import ./rules/outlook
 import ./rules/recordings
+import ./rules/way_home { WayHome }
 import ./saved
 
 // After she lands there's a moment to see it, and then the rest of the day is hurried through.
@@ -37,6 +38,9 @@ var evening_seconds = 0.0
 
 // Only a beat that lifts water can change this, so it isn't worked out again at every tick.
 pub var forecast = outlook.forecast(title_flight(Level.pippin, :nest))
+
+// A flight for the nest has none. It's changed only by such a beat, or by her being grounded.
+pub var way_home: WayHome? = none
 
 // How much of the next tick has already gone by.
 pub var tick_share = 0.0
@@ -73,11 +77,16 @@ fn title_flight(shown: Level, flying_for: Goal) -> Flight {
 
 fn open(chosen: Level, opened: Flight, first_phase: Phase, is_recorded: Bool = false) {
   (@level, @today, @phase, @is_replay) = (chosen, opened, first_phase, is_recorded)
-  @forecast = outlook.forecast(opened)
+  look_ahead()
   @is_paused = false
   @flight_number += 1
   (@tick_share, @evening_seconds) = (0.0, 0.0)
   release_all()
+}
+
+fn look_ahead() {
+  @forecast = outlook.forecast(@today)
+  @way_home = if @goal == :eyrie { WayHome.of(@today) } else { none }
 }
 
 pub fn pause() {
@@ -122,6 +131,7 @@ pub fn pass_time(seconds: F64) {
 // The harvest is settled once she's down, and the player may not stay to see it.
 fn end_flight() {
   @phase = :evening
+  look_ahead()
   if not @is_replay { saved.add_score(@level, outlook.at_harvest(@today)) }
 }
 
@@ -146,5 +156,5 @@ fn tick() {
   wants_beat = if @is_replay { recordings.wants_beat(@level, @today) } else { is_pressed }
   if @today.bird.wing == 0 { @is_tap_waiting = false }
   @today.advance(wants_beat)
-  if @today.fresh_beat() is some(beat) and beat.water > 0 { @forecast = outlook.forecast(@today) }
+  if @today.fresh_beat() is some(beat) and beat.water > 0 { look_ahead() }
 }

@@ -12,13 +12,14 @@
   animation: appear 0.5s;
 }
 
+/* The way home hangs under the buttons. */
 header {
-  display: flex;
-  align-items: start;
-  justify-content: space-between;
+  display: grid;
+  grid-template: auto 1fr / 1fr auto;
+  place-items: start end;
 }
 
-hgroup { text-shadow: 0 1px 6px #16204a99 }
+hgroup { grid-row: span 2; justify-self: start; text-shadow: 0 1px 6px #16204a99 }
 h1 { font-size: clamp(1.2rem, 2.4vw, 1.8rem); color: inherit }
 hgroup p { margin: 0; color: inherit; font-weight: 600 }
 .goal { font-style: italic }
@@ -57,6 +58,10 @@ footer {
   font-size: 0.85rem;
   line-height: 1.25;
 }
+
+.way-home { display: grid; width: 9.2em; margin: 0.4rem 0 0; white-space: nowrap }
+.way-home strong { display: flex; gap: 0.3em; align-items: center }
+.way-home.coming strong { color: #e0b8ff }
 
 .condition {
   display: grid;
@@ -128,6 +133,11 @@ footer {
   .condition { display: flex; justify-content: center }
   .fields { flex-wrap: wrap; justify-content: center }
   .fields li { width: calc((100% - 0.7rem) / 3) }
+}
+
+@media (width < 22.5rem) {
+  .tile { padding-inline: 0.3rem; font-size: 0.68rem }
+  .condition { column-gap: 0.45rem }
 }
 
 /* Held sideways it has none, so they keep to one row at the top and one at the bottom. */

@@ -35,6 +35,7 @@ pub view Hud() {
           <Icon name={icons.pause}/>
         </button>
       </div>
+      if game.way_home is some(way) { <WayHomeGauge is_due={way.is_due}/> }
     </header>
     <Prompt/>
     <footer>
@@ -48,7 +49,9 @@ pub view Hud() {
 // drawn.
 pub fn covers() -> List<Rect> {
   await next_draw()
-  [".hud hgroup", ".hud .controls", ".hud .prompt"].filter_map(selector => page.rect(selector))
+  [".hud hgroup", ".hud .controls", ".hud .way-home", ".hud .prompt"].filter_map(
+    selector => page.rect(selector)
+  )
 }
 
 view MuteButton() {
@@ -91,6 +94,17 @@ view Prompt() {
   } else if game.level == :pippin and coach.hint(game.today) is some(hint) {
     <p class="prompt">{hint.words}</p>
   }
+}
+
+view WayHomeGauge(is_due: Bool) {
+  <p class="tile way-home" class.coming={is_due} role="status">
+    <span>"Way home"</span>
+    " "
+    <strong>
+      <Icon name={if is_due { icons.chevrons_up } else { icons.cloud_off }}/>
+      if is_due { "Updraft due" } else { "None yet" }
+    </strong>
+  </p>
 }
 
 view Condition() {

@@ -1,6 +1,8 @@
 import test_tabs { BoundingBox, BrowserTab, becomes_true, css, wait }
-import ./player { hold, open_on_the_nest, raise_a_storm, strength }
+import ./player { fly, hold, open_on_the_nest, raise_a_storm, strength, watch_the_recording }
 import ./rules/bird
+import ./rules/eyrie { Goal }
+import ./rules/levels { Level }
 import ./scene/camera { Camera }
 import ./scene/framing { Framing }
 import ./scene/space
@@ -203,8 +205,8 @@ test "the count moves out of a longer hint's way in the very frame that the hint
 // The moments are just after the first beat, amid the run, and nearly a second after the last. A
 // pause holds each one while the window changes.
 test "on any screen, the count of the cloud that she has just fed is whole and uncovered" {
-  set_time_limit(300s)
-  tab = open_on_the_nest()
+  set_time_limit(600s)
+  tab = open_on_the_nest(goal: each(Goal.all))
   start_feeding(tab)
   wait(each(200ms, 1900ms, 3000ms))
   tab.press("p")
@@ -217,4 +219,73 @@ test "on any screen, the count of the cloud that she has just fed is whole and u
   }
 
   expect unreadable == []
+}
+
+fn way_home(tab: BrowserTab) -> List<Text> { tab.texts(css(".way-home strong")) }
+
+test "only a flight for the eyrie has a gauge for the way home" {
+  expect way_home(open_on_the_nest()) == []
+  expect way_home(open_on_the_nest(goal: :eyrie)) == ["None yet"]
+}
+
+test "the way home comes with a cloud of 8, and goes with a beat too many, a fall or a new start" {
+  set_time_limit(300s)
+  tab = open_on_the_nest(goal: :eyrie)
+  fly(tab, [65, 110, 125, 160, 175, 190, 220, 360, 440, 455])
+  expect way_home(tab) == ["None yet"]
+  wait(1s)
+  expect way_home(tab) == ["Updraft due"]
+  match each("beat", "fall", "start over") {
+    "beat" => tab.press("space")
+    "fall" => {
+      expect becomes_true(20s, () => way_home(tab) != ["Updraft due"])
+      expect tab.is_visible("She's down.")
+    }
+    else => tab.press("r")
+  }
+
+  wait(500ms)
+  expect way_home(tab) == ["None yet"]
+}
+
+// Whatever is cut off, off the screen, over her or over another part of the page.
+fn layout_faults(tab: BrowserTab, width: Int, height: Int) -> List<Text> {
+  var faults = List<Text>()
+  boxes = tab.bounding_boxes(css(".hud :is(hgroup > *, button, .prompt, .tile)"))
+  for at, box in boxes {
+    is_on_screen = min(box.x, box.y) >= 0.0
+      and box.x + box.width <= F64(width)
+      and box.y + box.height <= F64(height)
+    is_in_the_way = box.overlaps(her_airspace(width, height))
+    if not is_on_screen or is_in_the_way { faults.push("{width}x{height}: box {at}") }
+  }
+
+  gauges = tab.bounding_boxes(css(".hud .tile"))
+  if gauges.any(gauge => boxes.count(box => box.overlaps(gauge)) > 1) {
+    faults.push("{width}x{height}: a gauge is covered")
+  }
+
+  if tab.overflows_horizontally(css(".hud .tile, .hud .tile > :not(.bar, .strength)")) {
+    faults.push("{width}x{height}: a gauge is clipped")
+  }
+
+  faults
+}
+
+// A recording has an extra button, and is read when rain is due.
+test "on any screen and any island, the eyrie's gauges are whole and leave her in sight" {
+  set_time_limit(600s)
+  level = each(Level.all)
+  tab = open_on_the_nest(island: level.title, goal: :eyrie)
+  watch_the_recording(tab)
+  wait(17s)
+  expect level != :pippin or way_home(tab) == ["Updraft due"]
+  expect becomes_true(30s, () => tab.count(css(".due")) > 0)
+  var faults = List<Text>()
+  for (width, height) in upright + sideways {
+    tab.resize(width, height)
+    faults.append(layout_faults(tab, width, height))
+  }
+
+  expect faults == []
 }

@@ -1,5 +1,5 @@
 // What the page tests share.
-import test_tabs { BrowserTab, css, open_tab, wait }
+import test_tabs { BrowserTab, becomes_true, css, open_tab, wait }
 import ./rules/eyrie { Goal }
 
 // Frames are drawn without a GPU here, so a small window with few of them keeps the tests quick.
@@ -40,3 +40,25 @@ pub fn raise_a_storm(tab: BrowserTab) {
 }
 
 pub fn strength(tab: BrowserTab) -> Int { tab.count(css(".strength .lit")) }
+
+// Begins a beat in each of these ticks, which are multiples of 5, and returns as the last begins. A
+// pause cancels the beat that comes with taking off.
+pub fn fly(tab: BrowserTab, presses: [Int]) {
+  tab.set_frame_rate(6)
+  for key in ["space", "p", "p"] { tab.press(key) }
+  var waited = 0ms
+  for tick in presses {
+    due = Duration.from_ms(tick * 1000 / 30)
+    wait(due - waited)
+    waited = due
+    tab.press("space")
+  }
+}
+
+// She has to come down before the report offers the recording.
+pub fn watch_the_recording(tab: BrowserTab) {
+  tab.set_frame_rate(4)
+  tab.press("space")
+  expect becomes_true(30s, () => tab.is_visible("Watch a perfect flight"))
+  tab.click("Watch a perfect flight")
+}

@@ -3,8 +3,8 @@
 import ./ring
 
 pub table Goal | title: Str {
-  nest | "For the nest"
-  eyrie | "For the eyrie"
+  nest         | "For the nest"
+  eyrie        | "For the eyrie"
 }
 
 pub const height = 7600
