@@ -60,7 +60,7 @@ fn run(canvas: HTMLCanvasElement) {
 
     fed = if game.is_under_way { game.today.fed_cloud() } else { none }
     scene.pin_count(fed, if fed is none { [] } else { await hud.covers() })
-    scene.draw(pen, game.today, game.forecast, not wants_less_motion)
+    scene.draw(pen, game.today, game.forecast, game.way_home, not wants_less_motion)
   }
 }
 

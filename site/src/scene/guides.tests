@@ -1,5 +1,5 @@
-import test_tabs { BrowserTab, TestColor, css }
-import ../player { enlarge, open_on_the_nest }
+import test_tabs { BrowserTab, TestColor, css, wait }
+import ../player { enlarge, open_on_the_nest, watch_the_recording }
 import ./framing { Framing }
 
 with test_tabs
@@ -25,4 +25,43 @@ test "thin air is marked at 6000, and only in a flight for the eyrie" {
   })
 
   expect marked == if goal == :eyrie { [6000.0] } else { [] }
+}
+
+fn is_violet(pixel: TestColor) -> Bool { 120 < pixel.r < 160 and pixel.g < 80 and pixel.b > 190 }
+
+test "the approach is marked along the six strips before the nest, and only for the eyrie" {
+  set_time_limit(120s)
+  goal = each(eyrie.Goal.all)
+  tab = open_on_the_nest(goal: goal)
+  enlarge(tab)
+  marked = [68700.0, 69200.0, 2950.0, 3300.0].filter(place => {
+    is_violet(color_at(tab, at(chasing(3000.0), place, 7600.0)))
+  })
+
+  expect marked == if goal == :eyrie { [69200.0, 2950.0] } else { [] }
+}
+
+// The places at which a dash is found, just under the clouds' base.
+fn outlined_places(tab: BrowserTab, camera: Camera) -> List<Int> {
+  List.filled_by(60, step => 100 * step - 1000).filter(place => {
+    base = at(camera, F64(place), base_height)
+    [9.0, 12.0, 15.0].any(down => is_violet(color_at(tab, Point { ..base, y: base.y + down })))
+  })
+}
+
+// She's paused in tick 675, at 70,500. The cloud itself is still far behind her.
+test "in Pippin Isle's recording, her way home is outlined around 1,727 three circuits early" {
+  set_time_limit(300s)
+  tab = open_on_the_nest(goal: :eyrie)
+  watch_the_recording(tab)
+  wait(22500ms)
+  tab.press("p")
+  enlarge(tab)
+  camera = chasing(70500.0)
+  places = outlined_places(tab, camera)
+  expect places.first() is some(first)
+    and places.last() is some(last)
+    and last - first > 2500
+    and ((first + last) / 2 - 1727).abs() < 300
+  expect not is_violet(color_at(tab, at(camera, 1727.0, base_height + 500.0)))
 }

@@ -5,6 +5,7 @@ import page { Rect }
 import ../rules/cloud { Cloud }
 import ../rules/flight { Flight }
 import ../rules/harvest { Harvest }
+import ../rules/way_home { WayHome }
 import ../rules/weather { Weather }
 import ./air
 import ./backdrop
@@ -106,7 +107,14 @@ pub fn Scene.pin_count(edit self, fed: Cloud?, covers: [Rect]) {
   })
 }
 
-pub fn Scene.draw(self, pen: Pen, today: Flight, forecast: Weather, has_lightning: Bool) {
+pub fn Scene.draw(
+  self,
+  pen: Pen,
+  today: Flight,
+  forecast: Weather,
+  way_home: WayHome?,
+  has_lightning: Bool,
+) {
   day = min(F64(today.ticks) / F64(flight.dusk), 1.0)
   gathered = Harvest(today.island, today.weather)
   in_flight = max(1.0 - 1.5 * @charted, 0.0)
@@ -125,6 +133,10 @@ pub fn Scene.draw(self, pen: Pen, today: Flight, forecast: Weather, has_lightnin
     wake.draw(pen, @camera, today, @tick_share)
     backdrop.tint(pen, @camera, day)
     if today.goal == :eyrie { guides.draw_thin_air(pen, @camera) }
+    if today.ticks < flight.dusk and way_home is some(way) {
+      for coming in way.updrafts { guides.draw_outline(pen, @camera, coming) }
+    }
+
     @flyer.draw(pen, @camera, today, @seconds)
     if @pin is some(pin) { pin.billow.draw_badge(pen, @camera, pin.center) }
   })
@@ -153,6 +165,10 @@ fn Scene.draw_weather(
     air.draw_mist(pen, @camera, strip, mist, @seconds)
     due = forecast.landed[strip] - today.weather.landed[strip]
     air.draw_due_rain(pen, @camera, today.island, strip, due)
+  }
+
+  if today.goal == :eyrie and @side_of(guides.approach_middle(today.island)) == side {
+    guides.draw_approach(pen, @camera, today.island)
   }
 
   var billows = @billows.filter(each => @side_of(each.base()) == side)
