@@ -52,6 +52,8 @@ li { margin: 0 }
 .rain { width: 0.55rem; height: 0.55rem; border-radius: 0 50% 50%; rotate: 45deg }
 .key .dry { width: 3px; height: 0.75rem; border-radius: 2px; background: #d63d25 }
 .key .track { width: 1rem; height: 1px; background: #4a3a28; align-self: center }
+.key .approach { width: 1rem; height: 0.6rem; background: #cfa3ff }
+.key .updraft { width: 1rem; height: 0.7rem; border: 2px dashed #8a2be2; background: none }
 
 footer {
   position: sticky;

@@ -124,7 +124,10 @@ view Effort(ledger: Ledger) {
     </li>
     <li>
       <i class="dry"></i>
-      "{ledger.dry_beats.with_noun("beat", "beats")} lifted only her."
+      "{(ledger.dry_beats - ledger.wasted_beats).with_noun("beat", "beats")} lifted only her."
+      if ledger.wasted_beats > 0 {
+        " Another {ledger.wasted_beats} lifted nothing, in thin air."
+      }
     </li>
     <li>
       <i class="rain"></i>
@@ -132,5 +135,12 @@ view Effort(ledger: Ledger) {
       if ledger.aloft > 0 { " Another {ledger.aloft} stayed in the sky." }
     </li>
     <li><i class="track"></i>"Each track is a circuit, with the first inside."</li>
+    if game.goal == :eyrie {
+      updrafts = game.today.dusk_updrafts.size
+      <li><i class="approach"></i>"The approach to the eyrie."</li>
+      <li>
+        <i class="updraft"></i>"{updrafts.with_noun("strong updraft", "strong updrafts")} at dusk."
+      </li>
+    }
   </ul>
 }

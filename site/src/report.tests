@@ -1,5 +1,6 @@
-import test_tabs { BrowserTab, becomes_true, css, role, wait }
-import ./player { enlarge, hold, open_on_the_nest, raise_a_storm, strength }
+import test_tabs { BrowserTab, TestColor, becomes_true, css, role, wait }
+import ./player { enlarge, hold, open_on_the_nest, raise_a_storm, strength, watch_the_recording }
+import ./rules/eyrie { Goal }
 import ./rules/helpers { flown }
 import ./rules/levels { Level }
 import ./rules/recordings
@@ -33,10 +34,14 @@ test "the report counts the rain of a storm that outlived her flight" {
 
 // The map is 864 by 800 pixels here, and the ring's radius is 192.3. The nest, at place 3,000, is
 // at the bottom, and she flies counterclockwise at a degree for each 200.
-fn is_blue_on_map(tab: BrowserTab, place: Int, radius: F64) -> Bool {
+fn on_map(tab: BrowserTab, place: Int, radius: F64) -> TestColor {
   angle = (F64(place - 3000) / 200.0).to_radians()
   (x, y) = (432.0 + 192.3 * radius * angle.sin(), 400.0 + 192.3 * radius * angle.cos())
-  pixel = tab.color_at(role(:img, "The harvest map"), x, y)
+  tab.color_at(role(:img, "The harvest map"), x, y)
+}
+
+fn is_blue_on_map(tab: BrowserTab, place: Int, radius: F64) -> Bool {
+  pixel = on_map(tab, place, radius)
   pixel.r < 60 and pixel.b > 190
 }
 
@@ -231,4 +236,49 @@ test "the same presses give the same weather and score on another screen, and wi
   expect becomes_true(30s, () => tab.is_visible("Down on circuit 1"))
   expect tab.texts(css(".total")) == ["20 of 54 loads harvested"]
   expect tab.is_visible("10 fell on orchards, 0 on hay and 0 elsewhere.")
+}
+
+fn is_approach_on_map(tab: BrowserTab, place: Int) -> Bool {
+  pixel = on_map(tab, place, 1.795)
+  (pixel.r, pixel.g, pixel.b) == (207, 163, 255)
+}
+
+// The outline is dashed, so this looks along a fifth of a strip each way.
+fn is_outlined_on_map(tab: BrowserTab, place: Int) -> Bool {
+  [-200, -100, 0, 100, 200].any(step => {
+    pixel = on_map(tab, place + step, 1.905)
+    120 < pixel.r < 160 and pixel.g < 80 and pixel.b > 190
+  })
+}
+
+// Both are clouds of 8, which reach 1,840 each way. They drift on while the last storm rains.
+test "the eyrie's map shows the approach, and the strong updrafts where they were at dusk" {
+  set_time_limit(600s)
+  tab = open_on_the_nest(goal: :eyrie)
+  watch_the_recording(tab)
+  wait(96s)
+  expect becomes_true(15s, () => tab.is_visible("Home by dusk"))
+  expect tab.is_visible("2 strong updrafts at dusk.")
+  enlarge(tab)
+  expect [68700, 69200, 2800, 3300].filter(place => is_approach_on_map(tab, place)) == [69200, 2800]
+  for middle in [1727, 51014] {
+    expect [-2300, -1500, 1500, 2300].filter(step => is_outlined_on_map(tab, middle + step))
+      == [-1500, 1500]
+  }
+}
+
+// Her fourth beat is the first in thin air, and she makes it over the meadow.
+test "the report doesn't say that a feeble beat lifted her, and the nest's map has no approach" {
+  set_time_limit(120s)
+  (goal, dry_beats) = each(
+    (Goal.nest, "4 beats lifted only her."),
+    (Goal.eyrie, "3 beats lifted only her. Another 1 lifted nothing, in thin air."),
+  )
+  tab = open_on_the_nest(goal: goal)
+  hold(tab, 1800ms)
+  tab.set_frame_rate(4)
+  expect becomes_true(40s, () => tab.is_visible("Down on circuit 1"))
+  expect tab.texts(css(".key li"))[1] == dry_beats
+  enlarge(tab)
+  expect is_approach_on_map(tab, 71000) == (goal == :eyrie)
 }

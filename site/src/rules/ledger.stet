@@ -6,6 +6,8 @@ import ./island { Field }
 pub data Ledger {
   wet_beats: Int,
   dry_beats: Int,
+  // Those of the dry beats that didn't lift her either.
+  wasted_beats: Int,
   lifted: Int,
   on_orchards: Int,
   on_hay: Int,
@@ -21,6 +23,7 @@ pub fn Ledger.of(today: Flight) -> Ledger {
   claim result.wet_beats + result.dry_beats == today.beats.size
   claim result.on_orchards + result.on_hay + result.elsewhere + result.aloft == result.lifted
   claim result.dry_beats == today.beats.count(beat => beat.water <= 0)
+  claim result.wasted_beats == today.beats.count(beat => beat.water <= 0 and beat.is_feeble)
   claim result.lifted == today.weather.total - today.weather.mist.sum()
   claim result.aloft == today.weather.water_aloft()
   claim result.on_hay
@@ -35,6 +38,7 @@ pub fn Ledger.of(today: Flight) -> Ledger {
   Ledger {
     wet_beats,
     dry_beats: today.beats.size - wet_beats,
+    wasted_beats: today.beats.count(beat => beat.water <= 0 and beat.is_feeble),
     lifted: today.beats.sum(beat => beat.water),
     on_orchards,
     on_hay,

@@ -2,9 +2,11 @@
 // each circuit, a mark on it for each downstroke, and a drop on the land for each unit of rain.
 import browser
 import math { pi }
+import ../rules/eyrie
 import ../rules/flight { Beat, Flight }
 import ../rules/ring
 import ./camera { Camera, Point }
+import ./guides { violet }
 import ./paint { Pen }
 import ./patches { Patch }
 import ./space
@@ -33,6 +35,7 @@ pub fn draw_record(pen: Pen, camera: Camera, today: Flight) {
     draw_rim_label(pen, camera, field.name, F64((field.from + field.to) * ring.strip_length) / 2.0)
   }
 
+  if today.goal == :eyrie { draw_way_home(pen, camera, today) }
   for circuit in 0..flight.circuits { draw_track(pen, camera, today, circuit) }
   for beat in today.beats { draw_beat(pen, camera, beat) }
   for strip, units in today.weather.landed { draw_rain(pen, camera, strip, units) }
@@ -57,6 +60,26 @@ fn draw_sector(pen: Pen, camera: Camera, patch: Patch) {
   }
 
   paint.polygon(pen, patches.band(camera, patch.from, patch.to, first_track - 0.07, rim), fill)
+}
+
+// A closed outline around part of the last circuit's track.
+fn on_last_track(camera: Camera, from: F64, length: F64, half_width: F64) -> List<Point> {
+  radius = track_radius(flight.circuits - 1)
+  inner = arc(camera, from, length, radius - half_width)
+  inner + arc(camera, from, length, radius + half_width).reversed() + [inner[0]]
+}
+
+// The approach is shaded, and each strong updraft is outlined for as far as it reached at dusk.
+fn draw_way_home(pen: Pen, camera: Camera, today: Flight) {
+  start = guides.approach_start(today.island)
+  paint.polygon(pen, on_last_track(camera, start, F64(eyrie.approach_length), 0.048), "#cfa3ff")
+  pen.set_line_dash([0.035 * camera.shot.zoom])
+  for each in today.dusk_updrafts {
+    (from, length) = (F64(each.place - each.radius()), F64(2 * each.radius()))
+    paint.line(pen, on_last_track(camera, from, length, 0.075), violet, 0.016 * camera.shot.zoom)
+  }
+
+  pen.set_line_dash([])
 }
 
 // A track is drawn as far as she flew it, and ends in a cross if she came down.
