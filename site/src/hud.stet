@@ -91,7 +91,7 @@ view Prompt() {
     </p>
   } else if game.is_replay {
     <p class="prompt">"This is a recording of a perfect flight."</p>
-  } else if game.level == :pippin and coach.hint(game.today) is some(hint) {
+  } else if coach.hint_on(game.level, game.today, game.way_home) is some(hint) {
     <p class="prompt">{hint.words}</p>
   }
 }

@@ -272,6 +272,17 @@ fn layout_faults(tab: BrowserTab, width: Int, height: Int) -> List<Text> {
   faults
 }
 
+fn faults_on_any_screen(tab: BrowserTab) -> List<Text> {
+  var faults = List<Text>()
+  for (width, height) in upright + sideways {
+    tab.resize(width, height)
+    faults.append(layout_faults(tab, width, height))
+  }
+
+  tab.resize(640, 400)
+  faults
+}
+
 // A recording has an extra button, and is read when rain is due.
 test "on any screen and any island, the eyrie's gauges are whole and leave her in sight" {
   set_time_limit(600s)
@@ -281,11 +292,16 @@ test "on any screen and any island, the eyrie's gauges are whole and leave her i
   wait(17s)
   expect level != :pippin or way_home(tab) == ["Updraft due"]
   expect becomes_true(30s, () => tab.count(css(".due")) > 0)
-  var faults = List<Text>()
-  for (width, height) in upright + sideways {
-    tab.resize(width, height)
-    faults.append(layout_faults(tab, width, height))
-  }
+  expect faults_on_any_screen(tab) == []
+}
 
-  expect faults == []
+test "on any screen, the eyrie's longest hints leave her and the gauges in sight" {
+  set_time_limit(600s)
+  tab = open_on_the_nest(island: "Dry Teeth", goal: :eyrie)
+  tab.set_frame_rate(4)
+  tab.key_down("space")
+  for hint in [coach.Hint.thin_air, :no_way_home] {
+    expect becomes_true(30s, () => tab.is_visible(hint.words))
+    expect faults_on_any_screen(tab) == []
+  }
 }

@@ -1,6 +1,6 @@
 import ./harvest
 import ./helpers { back_under_her_cloud, sample_island }
-import ./levels { Level }
+import ./recordings
 
 // The hints that a player sees, in order, who holds the key in just these ticks.
 fn hints_until(last_tick: Int, hold_from: Int, hold_to: Int) -> List<Hint> {
@@ -38,4 +38,53 @@ test "a player who only does what the hints say, a little late, gets home with a
   }
 
   expect harvest.stars(today)[..2] == [:home, :good_harvest]
+}
+
+// The eyrie's own hints that a player sees, with the circuit of each.
+fn eyrie_hints(level: Level, wants_beat: fn(Flight) -> Bool) -> List<(Int, Hint)> {
+  var today = Flight(level.island(), goal: :eyrie), seen = List<(Int, Hint)>()
+  var way = WayHome.of(today)
+  while today.status == :flying {
+    shown = hint_on(level, today, way)
+    if shown is some(it) and it is :thin_air | :no_way_home | :approach {
+      if not seen.has((today.circuit(), it)) { seen.push((today.circuit(), it)) }
+    }
+
+    today.advance(wants_beat(today))
+    if today.fresh_beat() is some(beat) and beat.water > 0 { way = WayHome.of(today) }
+  }
+
+  seen
+}
+
+test "on any island, a player who never lets go is told of thin air, and of having no way home" {
+  seen = eyrie_hints(each(Level.all), _ => true)
+  expect seen.has((1, :thin_air)) and seen.any(((_, shown)) => shown == :no_way_home)
+}
+
+test "with an updraft due, she's told to climb into the approach on the last circuit alone" {
+  level = each(Level.all)
+  seen = eyrie_hints(level, it => recordings.wants_beat(level, it))
+  expect seen.filter(((_, shown)) => shown == :approach) == [(4, :approach)]
+
+  // That recording raises its way home at the last marsh, just before the approach.
+  expect seen.has((4, :no_way_home)) == (level == :dry_teeth)
+}
+
+test "in thin air, she isn't told of an updraft that doesn't reach her" {
+  hints = [(5999, 6), (6000, 6), (6000, 8)].map(((height, water)) => {
+    flier = bird.level_at(height)
+    today = flight.under_way(sample_island(wind: 36), 960, flier, 15000, water, age: 340)
+    hint(today)
+  })
+
+  expect hints == [:updraft, none, :updraft]
+}
+
+test "a flight for the nest has its hints on the first island, and none on the rest" {
+  var today = Flight(Level.pippin.island())
+  while today.status == :flying {
+    expect hint_on(:pippin, today, none) == hint(today) and hint_on(:haymaker, today, none) is none
+    today.advance(true)
+  }
 }
