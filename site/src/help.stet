@@ -24,6 +24,16 @@ pub view Rules() {
       "Clouds lift her, but rain drags her down. She has {flight.circuits} circuits to fly, and each "
       "scrape on the ground costs one of her three plumes."
     </Rule>
+    <Rule icon={icons.mountain} title="The eyrie is up in thin air.">
+      "Choose it on the title. Above the dashed line, only the strong updraft of a cloud of "
+      "{cloud.strong_water} or more lifts her, and a beat lifts her only in one. To get home she must "
+      "finish her last circuit at least as high as the eyrie, on its spire."
+    </Rule>
+    <Rule icon={icons.chevrons_up} title="Leave a cloud for the approach.">
+      "That's the violet stretch before the eyrie. Outlines show where the strong updrafts will be at "
+      "dusk if she lifts no more water, and Way home says whether she'll pass under one there. She "
+      "still has to climb in time, and a cloud that becomes a storm may rain itself out first."
+    </Rule>
   </ul>
 }
 

@@ -26,6 +26,8 @@ test "the rules can be read before flying" {
   tab.click("How to fly")
   expect tab.is_visible("A cloud of 10 becomes a storm.")
   expect tab.has_text(css(".rules"), "Under a cloud, the water goes to that cloud.")
+  expect tab.is_visible("The eyrie is up in thin air.")
+  expect tab.has_text(css(".rules"), "only the strong updraft of a cloud of 8 or more lifts her")
   tab.click("Got it")
   expect not tab.is_visible("A cloud of 10 becomes a storm.")
 }
@@ -36,6 +38,17 @@ test "the title and the gauges fit a phone" {
   expect not tab.overflows_horizontally(css(".title"))
   tab.click(css("nav button", showing: "Dry Teeth"))
   expect tab.count(css(".fields li")) == 5 and not tab.overflows_horizontally(css(".hud"))
+}
+
+test "on the smallest screens, every button of the title can be reached" {
+  (width, height) = each((320, 568), (568, 300))
+  tab = open_on_the_nest(island: "Haymaker's Rest", goal: :eyrie)
+  tab.click("Pause")
+  tab.click("Islands")
+  tab.resize(width, height)
+  for box in tab.bounding_boxes(css(".title button")) {
+    expect box.x >= 0.0 and box.x + box.width <= F64(width) and box.y + box.height <= F64(height)
+  }
 }
 
 test "each island shows its own saved score, and one that makes no sense is ignored" {
