@@ -66,7 +66,9 @@ pub fn draw_approach(pen: Pen, camera: Camera, island: Island) {
   (frame, width) = ([hem[0]] + top + [hem[hem.size - 1]], max(camera.shot.zoom / 170.0, 1.5))
   paint.line(pen, frame, "{pale_violet}aa", width + 2.0)
   paint.line(pen, frame, violet, width)
-  draw_name(pen, camera, "Approach", top[top.size / 3], pale_violet, violet)
+
+  // Its name is low enough to keep clear of an outline's and of thin air's.
+  draw_name(pen, camera, "Approach", at(camera, places[2], 4200.0), pale_violet, violet)
 }
 
 // Where a cloud will be at dusk. It's hollow and dashed, and has no count, shadow or marks.
