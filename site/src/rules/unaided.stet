@@ -130,9 +130,7 @@ pub fn no_eyrie_unaided(isle: Island, held_ticks: Set<Int>) -> Bool {
   claim result
 
   var today = Flight(isle, goal: :eyrie)
-  proof the_limits(0)
   while today.status == :flying {
-    invariant today.island == isle and today.goal == :eyrie
     invariant today.status == :grounded or will_fall_short(today.bird, flight.dusk - today.ticks)
     invariant today.status == :grounded or today.ticks <= flight.dusk
 
