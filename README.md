@@ -80,7 +80,7 @@ These must always hold:
 
 ## The rules that it keeps
 
-These are proved, for any island and any play:
+These are proved, for any play, and for any island unless they say otherwise:
 
 - **Clouds form only where a wingbeat meets enough moisture.** Every downstroke reaches the weather
   once, from where she is, and nothing else that she does changes it. It lifts 4 units or 2 exactly
@@ -103,13 +103,23 @@ These are proved, for any island and any play:
   A field covers just the strips that it was laid out on, shares none, and gets the sum of their
   rain. An orchard starts with no loads, and each unit ripens one until it has had what it wants.
   Hay starts with ten, and each unit spoils one until there are none.
-- **She is home just when she has flown all four circuits,** and is then at the nest. Short of that,
-  she is grounded just when she has lost her three plumes, and stays so. Hitting the ground costs a
-  plume, unless she's still scrambling from the last one that she lost.
+- **She is home just when she has flown all four circuits,** and is then at the nest. For the eyrie
+  she must also finish at 7600 or higher, and is otherwise short of it. Before that, she is grounded
+  just when she has lost her three plumes, and stays so. Hitting the ground costs a plume, unless
+  she's still scrambling from the last one that she lost.
 - She is never below the ground, and she begins a beat just when she's asked, is between beats and
   can pay for it. The air that she meets sinks under a raining cloud, rises under any other that has
-  settled, and is still everywhere else.
-- **The day always ends,** with her home or grounded and no storm left.
+  settled, and is still everywhere else. Thin air is the one exception.
+- **In thin air, only the updraft of a cloud of 8 or more reaches her,** and a downstroke lifts her
+  just when she's in one. Downdrafts are as ever. Below 6000, and in any flight for the nest, every
+  draft reaches her and every downstroke lifts her.
+- **On the five islands she never reaches the eyrie unless a strong updraft has met her in thin air.**
+  That holds on any island whose ground is as low for ten and a half strips before the nest.
+- **The way home comes true.** Whether an updraft is due stays the same until she lifts more water or
+  is grounded, and at dusk it's whether she has been under one in the approach. The clouds to outline
+  stay the same until she lifts more water, and are those that have a strong updraft at dusk. The
+  flight keeps those for the map.
+- **The day always ends,** with her home, short or grounded and no storm left.
 - The forecast stays the same until she lifts more water, and at the day's end it's the real weather.
 - A flight earns each star exactly when it should: one if she's home, one for four fifths of the
   loads, and one if every orchard has had enough and all the hay none.
@@ -117,8 +127,9 @@ These are proved, for any island and any play:
   The report's counts of beats, of water lifted, of rain on orchards, on hay and elsewhere, and of
   water still in the sky are right.
 - A score is worked out only from a finished day. Running the day ahead once she's down gives the
-  forecast's weather, and leaves her home or grounded as she was. Adding a score keeps the higher
-  stars and the higher loads for its island, never more than that, and changes no other island's.
+  forecast's weather, and leaves her home, short or grounded as she was. Adding a score keeps the
+  higher stars and the higher loads for its island, never more than that, and changes no other
+  island's.
 
 Where the proofs stop:
 
@@ -136,9 +147,16 @@ These too are only tested:
 - Which ground is on each strip, how high it is, and where the nest is.
 - That a glide follows its dotted line, that rain is drawn where it lands, the hints, and the cues
   for sounds.
-- That each island can be won. The tests fly a recorded three-star flight on each, which the page
-  can also play back. A search that isn't in this project found those flights, so a change to the
-  rules or to an island needs new ones.
+- That each island can be won. The tests fly a recorded three-star flight on each, for the nest and
+  for the eyrie, which the page can also play back. A search that isn't in this project found those
+  flights, so a change to the rules or to an island needs new ones.
+- That a flight for the nest goes as it did before there was an eyrie. Its recordings drop the same
+  rain on every strip.
+- That the page keeps the choice of goal, and keeps each goal's scores apart, also with two tabs open.
+  That it renews the way home and shows it in the gauge, and that no gauge is clipped on the fifteen
+  sizes of screen. Pixels are checked for thin air's line, the approach and an outline, and for the
+  approach and dusk's updrafts on the map. The tests also check the figures that place her on the
+  eyrie, shrink a feeble stroke and stop a small cloud's marks.
 - The page: that it passes on the keys, the mouse and touch, runs the day to its end, renews the
   forecast, and saves the player's own flight as it ends, under its own island, and never a
   recording. Its tests read back the gauges, the report and the saved scores, and check pixels of
@@ -156,7 +174,7 @@ listened to it.
 
 | In site/src | |
 |-|-|
-| rules/ | The game, in whole numbers, with no vars or views. Begin with weather.stet and flight.stet |
+| rules/ | The game, in whole numbers, with no vars or views. Begin with weather.stet and flight.stet. unaided.stet is only a proof, and its figures follow from her tuning |
 | scene/ | The picture, which only reads a flight. Begin with scene.stet |
 | game.stet, saved.stet | The page's state |
 | app.stet and the other views | The controls, the title, the gauges and the report |
