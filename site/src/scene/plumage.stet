@@ -38,9 +38,9 @@ pub fn flying(wing: F64, feebleness: F64, tilt: F64, plumes: Int) -> Pose {
 
   // The hand trails behind the arm, which is what makes a wing look supple.
   phase = pi * half_turns
-  sweep = 1.0 - 0.8 * feebleness
+  sweep = 1.0 - 0.88 * feebleness
   arm = 0.06 + 1.05 * sweep * phase.sin()
-  shiver = 0.3 * feebleness * (5.0 * phase).sin()
+  shiver = 0.18 * feebleness * (5.0 * phase).sin()
   Pose { arm, hand: arm + shiver - 0.7 * sweep * phase.cos() * (phase / 2.0).sin(), tilt, plumes }
 }
 

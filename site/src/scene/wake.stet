@@ -38,7 +38,7 @@ fn draw_gust(pen: Pen, camera: Camera, beat: Beat, age: F64) {
   pen.stroke()
 }
 
-// A feeble one leaves a few gray wisps, which go nowhere.
+// A feeble one leaves a few gray wisps, which go nowhere, and says so.
 fn draw_fizzle(pen: Pen, camera: Camera, beat: Beat, age: F64) {
   for wisp in 0..3 {
     place = F64(beat.place) + F64(wisp - 1) * (150.0 + 150.0 * age)
@@ -47,6 +47,11 @@ fn draw_fizzle(pen: Pen, camera: Camera, beat: Beat, age: F64) {
     (center, radius) = (camera.project(spot), 0.009 * camera.scale_at(spot))
     paint.disc(pen, center.x, center.y, radius, hex(0xb9bfcc).css(opacity: 1.0 - age))
   }
+
+  above = camera.project(space.on_ring(F64(beat.place) - 500.0, height: F64(beat.height) + 900.0))
+  paint.faded(pen, 2.0 * (1.0 - age), () => {
+    paint.label(pen, "no lift", above, 11.0, "#e4e7ee", outline: "#565d70")
+  })
 }
 
 // Vapor spirals up from the water to the clouds.
