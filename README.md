@@ -14,10 +14,16 @@ one has been tried only in Chromium.
     stet prove          # proves the claims
     stet release        # writes the site to site/dist
 
+## A question for the owner
+
+Should a day that's taken over from a recording, by going back in it, count toward the best score?
+For now it doesn't, since a recording's score is never saved, and three perfect circuits would
+otherwise be had for nothing.
+
 ## How to play
 
 **Hold Space to beat her wings, and let go to glide.** The up arrow, the mouse and a finger work
-too. P pauses, R starts over and M mutes.
+too. P pauses, B goes back a circuit, R starts over and M mutes.
 
 - A downstroke over a lake or a marsh lifts 4 units of water from down in the mist, or 2 from above
   it. It needs at least 4 units of mist beneath it, and the mist doesn't come back that day.
@@ -77,6 +83,28 @@ These must always hold:
 - On the five islands she never reaches the eyrie without a strong updraft from a cloud that she raised.
 - The gauge and the outlines come true, unless she lifts more water or is grounded.
 - None of this changes a flight for the nest, and neither kind of flight changes the other's scores.
+
+## Going back a circuit
+
+Choose **Back a circuit** in the pause dialog or on the report, or press B wherever R works, which is
+everywhere but the title and the dialogs. Holding B goes back only once.
+
+- It returns to the start of the circuit that she's on, or that she finished or came down on: dawn,
+  or the end of tick 720, 1440 or 2160. The tick that ends a circuit belongs to that circuit.
+- The island and the choice of nest or eyrie stay. She, the weather, the fields and the gauges are as
+  they were at that moment, and the picture shows nothing that came after it.
+- Everything then waits, and the heading names the circuit that's about to be flown. A fresh press
+  sets her going and asks for a beat, as at take-off. A key that was already down doesn't.
+- Going back while she waits goes back one more circuit. At dawn it's the same as starting over.
+- It's free, as often as you like, and the finished day earns its stars and loads as usual. The report
+  and the map show only the flying that was kept. A best score that was already saved stays saved.
+- Going back in a recording hands her over to you. While any of the recording's circuits are kept,
+  the report says "partly as recorded", and the day's score is shown but not saved.
+
+These must always hold:
+
+- After going back, the day goes exactly as one that was flown straight through with the same beats.
+- None of this changes a flight in which the player never goes back.
 
 ## The rules that it keeps
 
