@@ -12,11 +12,12 @@ import ./title { Title }
 // A score can only be saved by way of `add_score`, which works it out from a finished flight.
 claim never uses Storage.set except [saved.add_score, saved.toggle_sound]
 
-type Shortcut = pause | start_over | mute
+type Shortcut = pause | go_back | start_over | mute
 
 const commands = [
   Command { id: Shortcut.pause, label: "Pause", keys: "p" },
   Command { id: Shortcut.pause, label: "Pause", keys: "escape" },
+  Command { id: Shortcut.go_back, label: "Back a circuit", keys: "b" },
   Command { id: Shortcut.start_over, label: "Start over", keys: "r" },
   Command { id: Shortcut.mute, label: "Mute", keys: "m" },
 ]
@@ -32,11 +33,13 @@ fn claim_beat_key(event: KeyEvent) -> Bool {
 
 fn key_down(event: KeyEvent) {
   if claim_beat_key(event) {
-    game.press(event.key)
+    // A key that's still down from before she went back mustn't set her going.
+    if not (event.repeat and game.phase == :waiting) { game.press(event.key) }
   } else if not event.repeat and @listener.press(event, commands) is some(shortcut) {
     match shortcut {
       :pause => game.pause()
       :mute => saved.toggle_sound()
+      :go_back => if game.phase != :title { game.go_back() }
       :start_over => if game.phase != :title { game.begin(game.level) }
     }
   }
@@ -61,7 +64,7 @@ view Page() {
     <Stage/>
     match game.phase {
       :title => <Title/>
-      :perched | :flying | :evening => <Hud/>
+      :perched | :waiting | :flying | :evening => <Hud/>
       :harvest => <Report/>
     }
     if game.is_paused { <PauseDialog/> }

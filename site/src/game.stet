@@ -1,8 +1,9 @@
 // The state of the game, and all the ways in which it changes.
 import ./rules/eyrie { Goal }
-import ./rules/flight { Flight }
+import ./rules/flight
 import ./rules/harvest { Harvest }
 import ./rules/levels { Level }
+import ./rules/logbook { Logbook }
 import ./rules/outlook
 import ./rules/recordings
 import ./rules/way_home { WayHome }
@@ -15,29 +16,38 @@ const shortest_evening_seconds = 2.5
 // The title's flight is joined at this tick, when there's already a storm to see.
 const title_tick = 745
 
-pub type Phase = title | perched | flying | evening | harvest
+// She's `perched` on the nest at dawn, and `waiting` when she has gone back to a later circuit.
+pub type Phase = title | perched | waiting | flying | evening | harvest
+
+// Who has flown the day. Going back in the island's recording hands the rest of it to the player.
+pub type Pilot = player | recording | recording_then_player
 
 pub var level = Level.pippin
-pub var today = title_flight(Level.pippin, :nest)
+var log = title_flight(Level.pippin, :nest)
 pub var phase = Phase.title
+
+pub live today = @log.today
+pub live circuit = @log.circuit
 
 // Each flight takes its goal from the one before, so the player's choice lasts until the next.
 pub live goal = @today.goal
 
 pub var is_paused = false
 
+pub var pilot = Pilot.recording
+
 // Whether the island's recorded flight is being played, in place of the player's own.
-pub var is_replay = true
+pub live is_replay = @pilot == :recording
 
-pub live is_under_way = @phase is :perched | :flying | :evening
+pub live is_under_way = @phase is :perched | :waiting | :flying | :evening
 
-// This counts the flights that have been begun, so that the picture can tell one from the next.
+// This goes up as a flight begins or goes back, so that the picture knows to start afresh.
 pub var flight_number = 0
 
 var evening_seconds = 0.0
 
 // Only a beat that lifts water can change this, so it isn't worked out again at every tick.
-pub var forecast = outlook.forecast(title_flight(Level.pippin, :nest))
+pub var forecast = outlook.forecast(title_flight(Level.pippin, :nest).today)
 
 // A flight for the nest has none. It's changed only by such a beat, or by her being grounded.
 pub var way_home: WayHome? = none
@@ -53,30 +63,44 @@ var held = Set<Text>()
 var is_tap_waiting = false
 
 // The player may leave as soon as she's down, so her loads and her homecoming are saved by then.
-tested claim if not @is_replay and @today.status != :flying {
+tested claim if @pilot == :player and @today.status != :flying {
   saved.best_score(@level, @goal) is some(best)
     and best.loads >= Harvest(@level.island(), @forecast).loads()
     and (best.stars > 0 or @today.status != :home)
 }
 
-pub fn begin(chosen: Level) { open(chosen, Flight(chosen.island(), goal: @goal), :perched) }
+pub fn begin(chosen: Level) {
+  open(chosen, Logbook(chosen.island(), @goal), :perched, :player)
+}
+
+pub fn go_back() {
+  @log.go_back(@phase == :waiting)
+  if @circuit == 1 {
+    begin(@level)
+  } else {
+    open(@level, @log, :waiting, if @pilot == :player { :player } else { :recording_then_player })
+  }
+}
 
 pub fn watch() {
-  open(@level, Flight(@level.island(), goal: @goal), :flying, is_recorded: true)
+  open(@level, Logbook(@level.island(), @goal), :flying, :recording)
 }
 
 pub fn show_title(flying_for: Goal) {
-  open(@level, title_flight(@level, flying_for), :title, is_recorded: true)
+  open(@level, title_flight(@level, flying_for), :title, :recording)
 }
 
-fn title_flight(shown: Level, flying_for: Goal) -> Flight {
-  var recorded = Flight(shown.island(), goal: flying_for)
-  for _ in 0..title_tick { recorded.advance(recordings.wants_beat(shown, recorded)) }
+fn title_flight(shown: Level, flying_for: Goal) -> Logbook {
+  var recorded = Logbook(shown.island(), flying_for)
+  for _ in 0..title_tick {
+    recorded.advance(recordings.wants_beat(shown, recorded.today))
+  }
+
   recorded
 }
 
-fn open(chosen: Level, opened: Flight, first_phase: Phase, is_recorded: Bool = false) {
-  (@level, @today, @phase, @is_replay) = (chosen, opened, first_phase, is_recorded)
+fn open(chosen: Level, opened: Logbook, first_phase: Phase, flown_by: Pilot) {
+  (@level, @log, @phase, @pilot) = (chosen, opened, first_phase, flown_by)
   look_ahead()
   @is_paused = false
   @flight_number += 1
@@ -97,7 +121,7 @@ pub fn pause() {
 pub fn resume() { @is_paused = false }
 
 pub fn press(control: Str) {
-  if @phase == :perched { @phase = :flying }
+  if @phase is :perched | :waiting { @phase = :flying }
   if @held.has(control) { return }
   @held.add(control)
   @is_tap_waiting = true
@@ -116,7 +140,7 @@ pub fn pass_time(seconds: F64) {
     :title => {
       run_ticks(seconds)
       if @today.status != :flying {
-        open(@level, Flight(@level.island(), goal: @goal), :title, is_recorded: true)
+        open(@level, Logbook(@level.island(), @goal), :title, :recording)
       }
     }
     :flying => {
@@ -124,7 +148,7 @@ pub fn pass_time(seconds: F64) {
       if @today.status != :flying { end_flight() }
     }
     :evening => pass_evening(seconds)
-    :perched | :harvest => return
+    :perched | :waiting | :harvest => return
   }
 }
 
@@ -132,7 +156,7 @@ pub fn pass_time(seconds: F64) {
 fn end_flight() {
   @phase = :evening
   look_ahead()
-  if not @is_replay { saved.add_score(@level, outlook.at_harvest(@today)) }
+  if @pilot == :player { saved.add_score(@level, outlook.at_harvest(@today)) }
 }
 
 // An early fall leaves more of the day to get through.
@@ -155,6 +179,6 @@ fn tick() {
   is_pressed = @is_tap_waiting or not @held.is_empty()
   wants_beat = if @is_replay { recordings.wants_beat(@level, @today) } else { is_pressed }
   if @today.bird.wing == 0 { @is_tap_waiting = false }
-  @today.advance(wants_beat)
+  @log.advance(wants_beat)
   if @today.fresh_beat() is some(beat) and beat.water > 0 { look_ahead() }
 }

@@ -17,7 +17,7 @@ pub view Hud() {
       <hgroup>
         <h1>{game.level.title}</h1>
         <p class="goal">{game.goal.title}</p>
-        <p class="circuit">"Circuit {game.today.circuit()} of {flight.circuits}"</p>
+        <p class="circuit">"Circuit {game.circuit} of {flight.circuits}"</p>
         <p class="wind"><Icon name={icons.wind}/>{wind_words(game.today.island.wind)}</p>
       </hgroup>
       <div class="controls">
@@ -78,6 +78,11 @@ view Prompt() {
       <strong>"Press Space or tap to take off"</strong>
       <span>{levels.advice(game.level)}</span>
     </div>
+  } else if game.phase == :waiting {
+    <p class="prompt">
+      <strong>"Press Space or tap to fly circuit {game.circuit} again"</strong>
+      if game.pilot != :player { "It began as a recording, so no score is saved." }
+    </p>
   } else if game.phase == :evening {
     <p class="prompt">
       <strong>

@@ -22,10 +22,11 @@ pub view PauseDialog() {
     <h2>"Paused"</h2>
     <div class="row">
       <button class="primary" autofocus on.click={game.resume()}>"Fly on"</button>
+      <button on.click={game.go_back()}>"Back a circuit"</button>
       <button on.click={game.begin(game.level)}>"Start over"</button>
       <button on.click={game.show_title(game.goal)}>"Islands"</button>
     </div>
     <help.Rules/>
-    <p class="muted">"In flight, P pauses, R starts over and M mutes."</p>
+    <p class="muted">"In flight, P pauses, B goes back a circuit, R starts over and M mutes."</p>
   </dialog.Dialog>
 }

@@ -13,7 +13,12 @@ pub view Report() {
   <section class="report" aria-label="Harvest">
     <hgroup>
       <p>
-        "{game.level.title}, for the {game.goal.name}" if game.is_replay { ", as recorded" }
+        "{game.level.title}, for the {game.goal.name}"
+        match game.pilot {
+          :player => ""
+          :recording => ", as recorded"
+          :recording_then_player => ", partly as recorded"
+        }
       </p>
       // The heading takes the focus, so that a late press of Space doesn't set off a button.
       <h1 tabindex="-1" autofocus>{headline()}</h1>
@@ -42,6 +47,7 @@ view Choices() {
     >
       if game.is_replay { "Fly it yourself" } else { "Fly again" }
     </button>
+    <button on.click={game.go_back()}>"Back a circuit"</button>
     if game.level.next() is some(next) {
       <button class.primary={@is_won} on.click={game.begin(next)}>"Next island"</button>
     }

@@ -15,7 +15,7 @@ const longest_frame_ms = 250.0
 const finest_pixel_ratio = 2.0
 
 live framing: Framing = match game.phase {
-  :perched | :flying => :chase
+  :perched | :waiting | :flying => :chase
   :title | :evening => :wide
   :harvest => :map
 }

@@ -26,6 +26,6 @@ pub fn Logbook.advance(edit self, wants_beat: Bool) {
 pub fn Logbook.go_back(edit self, is_waiting: Bool) {
   if is_waiting and @circuit > 1 { @circuit -= 1 }
   @presses.truncate((@circuit - 1) * circuit_ticks)
-  @today = Flight(@today.island, goal: @today.goal)
+  @today = Flight(copy @today.island, goal: @today.goal)
   for wants_beat in @presses { @today.advance(wants_beat) }
 }

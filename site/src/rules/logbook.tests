@@ -1,6 +1,6 @@
 import random
 import ./harvest { Harvest }
-import ./helpers { flown, random_stretches }
+import ./helpers { beats_short_of_the_eyrie, flown, random_stretches }
 import ./island { Wind }
 import ./ledger { Ledger }
 import ./levels { Level }
@@ -103,14 +103,6 @@ test "after a fall she goes back to the circuit that she fell on, however late t
   fly(edit log, _ => true)
   expect log.today == flown(Level.pippin.island(), _ => true)
 }
-
-// These leave out the one last beat, at 2848, that would take her up to Pippin Isle's eyrie.
-pub const beats_short_of_the_eyrie: List<Int> = [
-  65, 110, 125, 160, 175, 190, 220, 360, 440, 485, 510, 595, 620, 650, 700, 730, 745, 790, 855, 870,
-  905, 920, 970, 1023, 1160, 1175, 1190, 1255, 1330, 1400, 1415, 1555, 1570, 1585, 1600, 1645, 1660,
-  1705, 1835, 1850, 1865, 1880, 1895, 1910, 1935, 2015, 2030, 2067, 2097, 2280, 2295, 2315, 2345,
-  2360, 2375, 2390, 2445, 2535, 2580, 2600, 2615, 2645, 2660, 2691, 2720, 2735, 2818,
-]
 
 // The rain that each orchard has had, and the rain that's due on it.
 fn orchards(today: Flight) -> List<(Int, Int)> {
