@@ -44,6 +44,10 @@ hgroup p { margin: 0; color: inherit; font-weight: 600 }
 
 .prompt strong { color: var(--gold); font-size: 1.15rem }
 
+/* She may be waiting as high as her ceiling, so this takes no more room than a hint. */
+.prompt.again { padding-inline: 0.6rem }
+.prompt.again strong { font-size: 1em }
+
 footer {
   display: flex;
   gap: 0.5rem;

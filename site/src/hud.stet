@@ -79,9 +79,9 @@ view Prompt() {
       <span>{levels.advice(game.level)}</span>
     </div>
   } else if game.phase == :waiting {
-    <p class="prompt">
+    <p class="prompt again">
       <strong>"Press Space or tap to fly circuit {game.circuit} again"</strong>
-      if game.pilot != :player { "It began as a recording, so no score is saved." }
+      if game.pilot != :player { "Partly recorded, so no score is saved." }
     </p>
   } else if game.phase == :evening {
     <p class="prompt">

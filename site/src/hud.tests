@@ -1,5 +1,7 @@
 import test_tabs { BoundingBox, BrowserTab, becomes_true, css, wait }
-import ./player { fly, hold, open_on_the_nest, raise_a_storm, strength, watch_the_recording }
+import ./player {
+  fly, hold, open_on_the_nest, raise_a_storm, sideways, strength, upright, watch_the_recording,
+}
 import ./rules/bird
 import ./rules/eyrie { Goal }
 import ./rules/levels { Level }
@@ -77,14 +79,6 @@ test "on a phone that's held sideways, the gauges stay below the valleys that sh
   // The valley floor beneath her is drawn 232 pixels down.
   expect tab.bounding_box(css(".hud footer")).y > 232.0
 }
-
-const upright: List<(Int, Int)> = [
-  (320, 568), (360, 640), (375, 550), (390, 800), (390, 844), (600, 700), (768, 1024),
-]
-
-const sideways: List<(Int, Int)> = [
-  (568, 300), (640, 400), (667, 320), (700, 600), (740, 300), (800, 390), (844, 340), (1280, 600),
-]
 
 // The part of the window that she can be in, from the valley floor up to her ceiling.
 fn her_airspace(width: Int, height: Int) -> BoundingBox {
@@ -304,4 +298,16 @@ test "on any screen, the eyrie's longest hints leave her and the gauges in sight
     expect becomes_true(30s, () => tab.is_visible(hint.words))
     expect faults_on_any_screen(tab) == []
   }
+}
+
+// She may be waiting as high as her ceiling. After a recording the prompt has more to say.
+test "on any screen, the prompt to fly a circuit again leaves her and the gauges in sight" {
+  set_time_limit(600s)
+  tab = open_on_the_nest(island: "Haymaker's Rest", goal: :eyrie)
+  tab.set_frame_rate(4)
+  if each("own", "recording") == "own" { tab.key_down("space") } else { watch_the_recording(tab) }
+  wait(25s)
+  tab.press("b")
+  expect tab.is_visible("Press Space or tap to fly circuit 2 again")
+  expect faults_on_any_screen(tab) == []
 }

@@ -2,6 +2,15 @@
 import test_tabs { BrowserTab, becomes_true, css, open_tab, wait }
 import ./rules/eyrie { Goal }
 
+// The fifteen sizes of screen.
+pub const upright: List<(Int, Int)> = [
+  (320, 568), (360, 640), (375, 550), (390, 800), (390, 844), (600, 700), (768, 1024),
+]
+
+pub const sideways: List<(Int, Int)> = [
+  (568, 300), (640, 400), (667, 320), (700, 600), (740, 300), (800, 390), (844, 340), (1280, 600),
+]
+
 // Frames are drawn without a GPU here, so a small window with few of them keeps the tests quick.
 pub fn open_title() -> BrowserTab {
   tab = open_tab("/")

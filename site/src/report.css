@@ -59,7 +59,7 @@ footer {
   position: sticky;
   bottom: 0;
   display: grid;
-  grid-template-columns: 1fr 1fr;
+  grid-template-columns: repeat(6, minmax(0, 1fr));
   gap: 0.5rem;
   margin-bottom: auto;
   padding: 0.6rem 0 1.1rem;
@@ -67,7 +67,9 @@ footer {
   z-index: 2;
 }
 
-footer button:last-child:nth-child(odd) { grid-column: span 2 }
+/* A third row of buttons would cover the loads on a phone, so they keep to two, and their words wrap. */
+footer button { grid-column: span 3; padding: 0.2rem 0.3rem; line-height: 1.1; white-space: normal }
+footer:has(:nth-child(5)) button:nth-child(-n + 3) { grid-column: span 2 }
 footer button:not(.primary) { background: #efe3c8 }
 footer button:not(.primary):hover { background: #e6d6b2 }
 

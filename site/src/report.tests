@@ -1,5 +1,7 @@
-import test_tabs { BrowserTab, TestColor, becomes_true, css, role, wait }
-import ./player { enlarge, hold, open_on_the_nest, raise_a_storm, strength, watch_the_recording }
+import test_tabs { BrowserTab, TestColor, becomes_true, css, open_blank_tab, role, wait }
+import ./player {
+  enlarge, hold, open_on_the_nest, raise_a_storm, sideways, strength, upright, watch_the_recording,
+}
 import ./rules/eyrie { Goal }
 import ./rules/helpers { flown }
 import ./rules/levels { Level }
@@ -281,4 +283,46 @@ test "the report doesn't say that a feeble beat lifted her, and the nest's map h
   expect tab.texts(css(".key li"))[1] == dry_beats
   enlarge(tab)
   expect is_approach_on_map(tab, 71000) == (goal == :eyrie)
+}
+
+// The sizes of screen on which the heading or a button is cut off, or is under the buttons' bar.
+fn crowded_screens(tab: BrowserTab) -> List<(Int, Int)> {
+  (upright + sideways).filter(((width, height)) => {
+    tab.resize(width, height)
+    (report, bar) = (tab.bounding_box(css(".report")), tab.bounding_box(css(".report footer")))
+    is_cut_off = tab.bounding_boxes(css(".report :is(hgroup > *, footer button)")).any(box => {
+      box.x < report.x
+        or box.y < report.y
+        or box.x + box.width > F64(width)
+        or box.y + box.height > F64(height)
+    })
+
+    is_cut_off
+      or tab.bounding_box(css(".report hgroup")).overlaps(bar)
+      or tab.overflows_horizontally(css(".report footer, .report footer button"))
+  })
+}
+
+// Buttons are taller on a touch screen. Haymaker's Rest has the longest name, and Dry Teeth has no
+// next island.
+test "on any screen, the report's headline and loads are in sight along with its buttons" {
+  set_time_limit(600s)
+  (level, has_touch) =
+    each((Level.haymaker, true), (Level.haymaker, false), (Level.dry_teeth, true))
+  tab = open_blank_tab()
+  if has_touch { tab.add_touch_screen() }
+  tab.visit("/")
+  tab.resize(640, 400)
+  tab.set_frame_rate(4)
+  tab.click("For the eyrie")
+  tab.click(css("nav button", showing: level.title))
+  watch_the_recording(tab)
+  expect becomes_true(120s, () => tab.is_visible("Home by dusk"))
+  expect tab.is_visible("Back a circuit") and crowded_screens(tab) == []
+
+  tab.resize(640, 400)
+  tab.click("Back a circuit")
+  tab.press("space")
+  expect becomes_true(60s, () => tab.is_visible("{level.title}, for the eyrie, partly as recorded"))
+  expect crowded_screens(tab) == []
 }
