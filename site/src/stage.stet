@@ -48,7 +48,7 @@ fn run(canvas: HTMLCanvasElement) {
     wants_less_motion = Window.matches_media("(prefers-reduced-motion: reduce)")
     is_still = wants_less_motion and game.phase == :title
     if not is_still { play(elapsed) }
-    if flight_number != game.flight_number { scene.start_over(game.today) }
+    if flight_number != game.flight_number { scene.start_over(game.today, game.phase == :waiting) }
     flight_number = game.flight_number
     (width, height) = fit(canvas, pen)
     if is_still {

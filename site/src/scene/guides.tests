@@ -1,4 +1,4 @@
-import test_tabs { BrowserTab, TestColor, css, wait }
+import test_tabs { BrowserTab, TestColor, becomes_true, css, wait }
 import ../player { enlarge, open_on_the_nest, watch_the_recording }
 import ./framing { Framing }
 
@@ -64,4 +64,41 @@ test "in Pippin Isle's recording, her way home is outlined around 1,727 three ci
     and last - first > 2500
     and ((first + last) / 2 - 1727).abs() < 300
   expect not is_violet(color_at(tab, at(camera, 1727.0, base_height + 500.0)))
+}
+
+// Whether any of her scarlet is at this height over the nest.
+fn is_she_at(tab: BrowserTab, height: F64) -> Bool {
+  [-200.0, 0.0, 200.0].any(up => {
+    pixel = color_at(tab, at(chasing(3000.0), 3000.0, height + up))
+    pixel.r > 190 and pixel.g < 100 and pixel.b < 90
+  })
+}
+
+// From the nest the ring curves away, so this looks straight across the screen. It gives how many
+// pixels to the right of the place each dash is.
+fn dashes_across(tab: BrowserTab, place: F64) -> List<Int> {
+  base = at(chasing(3000.0), place, base_height)
+  List.filled_by(61, step => 4 * step - 120).filter(right => {
+    [0.0, 6.0, 12.0].any(down => is_violet(color_at(tab, base + Point { x: F64(right), y: down })))
+  })
+}
+
+test "going back takes her off the eyrie, and keeps her way home outlined until dawn" {
+  set_time_limit(600s)
+  tab = open_on_the_nest(goal: :eyrie)
+  watch_the_recording(tab)
+  wait(96s)
+  expect becomes_true(15s, () => tab.is_visible("Home by dusk"))
+  tab.press("b")
+  enlarge(tab)
+  expect is_she_at(tab, 4248.0) and not is_she_at(tab, 7600.0)
+  for _ in 0..2 { tab.press("b") }
+  wait(100ms)
+  across = dashes_across(tab, 1727.0)
+  expect across.first() is some(left) and across.last() is some(right) and (left + right).abs() < 15
+  expect across.size > 15
+
+  tab.press("b")
+  wait(100ms)
+  expect dashes_across(tab, 1727.0) == []
 }

@@ -1,8 +1,10 @@
 import ../rules/helpers { sample_island }
 import ../rules/island { Wind }
 import ../rules/levels { Level }
+import ../rules/logbook { Logbook }
 import ../rules/recordings
 import ../rules/ring
+import ./props
 
 // How far the shaft of rain that's drawn for each storm is from where its drops land.
 fn misses(scene: Scene) -> List<Int> {
@@ -64,4 +66,25 @@ test "as she feeds her first cloud on an upright phone, its count waits at the l
   }
 
   expect pinned == [none, (2, false), (8, true), (10, true), (10, true), none]
+}
+
+test "from the first frame after going back, she, the clouds and the trees are those of that moment" {
+  var log = Logbook(Level.pippin.island(), :eyrie)
+  var scene = Scene(log.today, :chase, 1280.0, 800.0)
+  while log.today.ticks < 1300 {
+    log.advance(recordings.wants_beat(:pippin, log.today))
+    scene.follow(log.today, 0.0, 1.0 / 30.0)
+  }
+
+  log.go_back(false)
+  expect scene.billows.any(each => not log.today.weather.clouds.any(it => it.id == each.cloud.id))
+  scene.start_over(log.today, true)
+  scene.follow(log.today, 0.0, 1.0 / 60.0)
+  expect scene.flyer.place == 3000.0
+  expect scene.billows.map(each => (each.cloud, each.place, each.radius))
+    == log.today.weather.clouds.map(each => (each, F64(each.place), F64(each.radius())))
+
+  gathered = Harvest(log.today.island, log.today.weather)
+  trees = props.all_of(log.today.island, :eyrie, []).filter(prop => prop.kind is :crop(0, _))
+  expect trees.count(tree => tree.is_thriving(gathered)) == 1
 }
