@@ -156,6 +156,12 @@ pub fn Flight.advance(edit self, wants_beat: Bool) {
   if @ticks == dusk { @dusk_updrafts = @weather.strong_updrafts() }
 }
 
+// A claim can't call `advance`, which changes the flight, so it calls this.
+pub fn Flight.after_tick(take self, wants_beat: Bool) -> Flight {
+  @advance(wants_beat)
+  self
+}
+
 fn Flight.fly(edit self, wants_beat: Bool) {
   proved require @status == :flying
 
