@@ -130,6 +130,14 @@ test "B does nothing on the title" {
   expect tab.is_visible("Fly Pippin Isle")
 }
 
+test "the pause dialog names B beside the other keys, and like R it waits for the pause to end" {
+  tab = open_on_the_nest()
+  tab.press("p")
+  expect tab.is_visible("In flight, P pauses, B goes back a circuit, R starts over and M mutes.")
+  tab.press(each("b", "r"))
+  expect tab.is_visible("Paused")
+}
+
 test "after a fall she can go back from the evening or the report, and earn her star" {
   set_time_limit(600s)
   tab = held_until(1440)
