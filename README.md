@@ -71,6 +71,7 @@ for both, and what follows is for the eyrie alone.
   outlined where it will be then. The **Way home** gauge reads "Updraft due" if by dusk she'll have
   been under a strong updraft in the approach, at any height, and otherwise "None yet". It doesn't
   promise that she'll climb in time. Once she's grounded, only one that she has already met counts.
+  Rarely, she may be thrown home while it reads "None yet".
 - The eyrie's three hints come on every island, though the others come only on the first. One follows
   a beat in thin air that lifted neither her nor any water. In the last quarter of each circuit
   another says if there's no way home yet, and on the last circuit the third says to climb if there is.
@@ -147,6 +148,11 @@ These are proved, for any play, and for any island unless they say otherwise:
   is grounded, and at dusk it's whether she has been under one in the approach. The clouds to outline
   stay the same until she lifts more water, and are those that have a strong updraft at dusk. The
   flight keeps those for the map.
+- **Going back leaves nothing behind.** However often she goes back, the day is exactly the one that's
+  flown straight from dawn with the presses that were kept, and a press that begins no beat changes
+  nothing. Going back keeps the island, the goal and every press up to the start of her circuit, or
+  of the one before if she's waiting. It leaves her there over the nest, able to fly on, and never
+  further along than she was.
 - **The day always ends,** with her home, short or grounded and no storm left.
 - The forecast stays the same until she lifts more water, and at the day's end it's the real weather.
 - A flight earns each star exactly when it should: one if she's home, one for four fifths of the
@@ -191,6 +197,10 @@ These too are only tested:
   the bird, a cloud and the map's beats and rain. They check too that a held key can't end a pause,
   and that on fifteen sizes of screen the gauges and hints leave her in sight, along with the count
   of the cloud that she has just fed.
+- Going back on the page: that B and the two buttons do it, that everything waits, and that the
+  heading, the gauges, the picture and the report follow. That a day which is partly a recording
+  isn't saved. That on the fifteen sizes of screen the prompt leaves her in sight, and the report's
+  headline, loads and buttons are all in sight, with a mouse or a touch screen.
 - That less motion stills the title and stops the lightning, and that neither it nor the screen's
   size changes the weather or the score.
 - That the title's subtitle stands out from whatever passes behind it.
@@ -202,12 +212,12 @@ listened to it.
 
 | In site/src | |
 |-|-|
-| rules/ | The game, in whole numbers, with no vars or views. Begin with weather.stet and flight.stet. unaided.stet is only a proof, and its figures follow from her tuning |
+| rules/ | The game, in whole numbers, with no vars or views. Begin with weather.stet and flight.stet. logbook.stet goes back a circuit. unaided.stet is only a proof, and its figures follow from her tuning |
 | scene/ | The picture, which only reads a flight. Begin with scene.stet |
 | game.stet, saved.stet | The page's state |
 | app.stet and the other views | The controls, the title, the gauges and the report |
 
 It uses Stet's look, icons, dialog, tooltips, shortcuts and data table. The beat keys don't go
-through the shortcuts, which hear a press and not a hold, and the help names its three shortcuts in
+through the shortcuts, which hear a press and not a hold, and the help names its four shortcuts in
 a sentence and not on their sheet. The hints aren't toasts, since each has to go the moment that it
 stops being true.
