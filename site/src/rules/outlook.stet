@@ -49,6 +49,7 @@ pub fn at_harvest(today: Flight) -> Flight {
 
   var later = today
   while not later.is_over() {
+    // The evening changes only the weather.
     invariant later.status == today.status and later.island == today.island
     invariant left_alone(later.weather, later.ticks) == left_alone(today.weather, today.ticks)
 

@@ -131,6 +131,7 @@ pub fn no_eyrie_unaided(isle: Island, held_ticks: Set<Int>) -> Bool {
 
   var today = Flight(isle, goal: :eyrie)
   while today.status == :flying {
+    // Unaided, she's always too low or too slow to make the eyrie in the time that's left.
     invariant today.status == :grounded or will_fall_short(today.bird, flight.dusk - today.ticks)
     invariant today.status == :grounded or today.ticks <= flight.dusk
 
