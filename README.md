@@ -109,72 +109,75 @@ These must always hold:
 
 ## The rules that it keeps
 
+A *tick* is a thirtieth of a second, and a *strip* is one of the 72 equal parts of a circuit. A cloud
+is *in reach* of a beat if it's near enough to take that beat's water.
+
 These are proved, for any play, and for any island unless they say otherwise:
 
-- **Clouds form only where a wingbeat meets enough moisture.** Every downstroke reaches the weather
-  once, from where she is, and nothing else that she does changes it. It lifts 4 units or 2 exactly
-  when the strip beneath has enough mist, and dry ground never has any. All the water that's in a
-  cloud or has landed was lifted by her beats.
-- **A cloud is where the beat was.** With no cloud in her wake, a new one forms at the very place of
-  the beat. Otherwise the water joins a cloud, which ends up within six and a half strips of the
-  beat for each cloud that it took in. After that a cloud moves only by drifting downwind, no faster
-  than the wind, or by merging. Without a beat, none merge in a tick when no two drift together.
-- **Clouds that touch merge where they balance,** on the shorter way between them, two at a time.
-  That holds after a beat and after they drift, however many merge in one tick.
+- **Clouds form only where a wingbeat meets enough moisture.** A downstroke lifts 4 units or 2 just
+  when the strip beneath her has enough mist, and dry ground never has any. Nothing else that she does
+  changes the weather. All the water that's in a cloud or has landed was lifted by her beats.
 - **Water that she lifts under a cloud ends up in that cloud,** or in the one that it merges into.
-  Under no cloud, it goes to the one in her wake that a beat formed or grew last.
-- A fair cloud starts to brew by itself just when it holds 10 units or more. A cloud gets older with
-  every tick, and merging never makes it younger.
+  Under no cloud, it goes to the one in reach that a beat formed or grew last. With none in reach, it
+  starts a new cloud at the very place of the beat.
+- **A cloud moves only by drifting, merging or being fed.** It drifts downwind, no faster than the
+  wind. One that a beat feeds ends up near the beat: within six and a half strips for each cloud that
+  went into it.
+- **Clouds merge just when they touch,** two at a time, until none are left touching. The merged cloud
+  holds the water of both, and lies between them, where their weights balance.
+- A fair cloud starts to brew by itself just when it holds 10 units or more. A cloud that doesn't
+  merge gets older with every tick.
 - **Water is counted in whole units, and is kept.** Mist, clouds and landed rain always add up to
-  the mist that there was at dawn. A merged cloud holds the water of both, and no two clouds are
-  left touching.
-- **Each field is judged by the rain that landed on it.** A drop lands on the strip under its cloud.
-  A field covers just the strips that it was laid out on, shares none, and gets the sum of their
-  rain. An orchard starts with no loads, and each unit ripens one until it has had what it wants.
-  Hay starts with ten, and each unit spoils one until there are none.
+  the mist that there was at dawn.
+- **Each field is judged by the rain that landed on it.** A drop lands on the strip under its cloud's
+  middle. A field gets the rain of its own strips, and no two fields share one. An orchard starts with
+  no loads, and each unit ripens one until it has had what it wants. Hay starts with ten, and each
+  unit spoils one until there are none.
 - **She is home just when she has flown all four circuits,** and is then at the nest. For the eyrie
   she must also finish at 7600 or higher, and is otherwise short of it. Before that, she is grounded
-  just when she has lost her three plumes, and stays so. Hitting the ground costs a plume, unless
-  she's still scrambling from the last one that she lost.
-- She is never below the ground, and she begins a beat just when she's asked, is between beats and
-  can pay for it. The air that she meets sinks under a raining cloud, rises under any other that has
-  settled, and is still everywhere else. Thin air is the one exception.
+  just when she has lost her three plumes, and stays so. Hitting the ground costs a plume, unless she
+  has only just lost one.
+- She is never below the ground. She begins a beat just when she's asked, is between beats and has
+  the strength for it.
+- The air sinks under a raining cloud, rises under any other that's old enough, and is still
+  everywhere else. Thin air is the one exception.
 - **In thin air, only the updraft of a cloud of 8 or more reaches her,** and a downstroke lifts her
   just when she's in one. Downdrafts are as ever. Below 6000, and in any flight for the nest, every
   draft reaches her and every downstroke lifts her.
-- **On the five islands she never reaches the eyrie unless a strong updraft has met her in thin air.**
-  That holds on any island whose ground is as low for ten and a half strips before the nest.
-- **The way home comes true.** Whether an updraft is due stays the same until she lifts more water or
-  is grounded, and at dusk it's whether she has been under one in the approach. The clouds to outline
-  stay the same until she lifts more water, and are those that have a strong updraft at dusk. The
-  flight keeps those for the map.
-- **Going back leaves nothing behind.** However often she goes back, the day is exactly the one that's
-  flown straight from dawn with the presses that were kept, and a press that begins no beat changes
-  nothing. Going back keeps the island, the goal and every press up to the start of her circuit, or
-  of the one before if she's waiting. It leaves her there over the nest, able to fly on, and never
-  further along than she was.
+- **On the five islands she never reaches the eyrie unless a strong updraft has met her in thin air**
+  at some time that day.
+- **An updraft is due just when she'll have passed under a strong one in the approach by dusk,** unless
+  she lifts more water or is grounded. That doesn't say whether she'll get home. The clouds to outline
+  are just those that will have a strong updraft at dusk if she lifts no more, and the map is given
+  those that did.
+- **The forecast of rain comes true** if she lifts no more water, and stays the same until she does.
+- **After going back, the day is exactly one that's flown straight from dawn with the beats that were
+  kept,** however often she goes back. She returns to the start of her circuit, or of the one before
+  if she's waiting, with every beat up to there, on the same island and for the same goal. She's then
+  over the nest, still flying, and never further along than she was.
 - **The day always ends,** with her home, short or grounded and no storm left.
-- The forecast stays the same until she lifts more water, and at the day's end it's the real weather.
-- A flight earns each star exactly when it should: one if she's home, one for four fifths of the
-  loads, and one if every orchard has had enough and all the hay none.
-- The record that the map is drawn from has every downstroke, at its own place and on its own circuit.
-  The report's counts of beats, of water lifted, of rain on orchards, on hay and elsewhere, and of
-  water still in the sky are right.
-- A score is worked out only from a finished day. Running the day ahead once she's down gives the
-  forecast's weather, and leaves her home, short or grounded as she was. Adding a score keeps the
-  higher stars and the higher loads for its island, never more than that, and changes no other
-  island's.
+- A flight earns each star exactly when it should: one if she's home, one for at least four fifths of
+  the loads, and one if every orchard has had enough and all the hay none.
+- The map is given every downstroke, at its own place and on its own circuit. The report is given the
+  right counts of beats, of water lifted, of rain on orchards, on hay and elsewhere, and of water
+  still in the sky.
+- A score counts the whole day's rain, even what's still to fall when she comes down. An island's best
+  score keeps the most stars and the most loads of any score that's added to it, and no more. Adding
+  one changes no other island's.
 
 Where the proofs stop:
 
-- They say nothing of a tick that panics. The tests fly whole days on generated islands, in any wind,
-  and have met none.
+- They cover the rules, and not the page. It isn't proved that the page draws, shows and saves what
+  the rules give it. The compiler checks only that it saves nothing except by adding a score or muting.
+- They say nothing of a tick that panics, which is to say stops on a fault in the code. The tests fly
+  whole days on generated islands, in any wind, and have met none.
 - When three or more clouds touch at once, they don't say which two merge first.
-- They cover the rules, and not what's drawn. On the page, the compiler checks only that nothing is
-  saved except by adding a score or muting.
+- Merging should never make a cloud younger, which could take away its updraft. That's proved of the
+  step that joins two clouds, but not that the weather then keeps the age that this step gives.
 - They take the tuning as the code has it, and it's only tested: how much mist is enough and how high
-  it lies, a cloud's exact width and speed, the reach of her wake, how long settling, brewing and
-  scrambling last, how often a storm drops a unit, and how fast she climbs, sinks and rests.
+  it lies, a cloud's exact width and speed, how far a beat reaches, how long a cloud takes to get its
+  updraft or to brew, how often a storm drops a unit, how soon a second scrape counts, and how fast
+  she climbs, sinks and rests.
 
 These too are only tested:
 
