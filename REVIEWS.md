@@ -48,3 +48,55 @@ All of it was on the built page, in Chromium. I didn't listen to the sound.
    back and the second sets her flying. Going back again costs nothing.
 4. **Pause ignores a second finger** while the first is beating, with emulated touch. It works once
    the first is lifted.
+
+## 2027-01-09, a second review, of 204475f
+
+One more small bug, in going back to dawn. I found no wrong count or score, no lost save and no
+panic. The program hasn't changed since the review above, so what that found is still open.
+
+### What I tried
+
+I looked where the first review didn't. All but the last item was on the built page, in Chromium.
+
+- The map. I pressed the keys for all ten perfect flights, and each map drew just the beats and the
+  drops that its report counts.
+- The sound of two days, rendered and measured but not heard. It doesn't clip or run on, and a muted
+  day makes none.
+- The title, the pause dialog and a recording's gauges on the fifteen sizes, with a mouse and with
+  touch. Large text, high contrast, a Russian keyboard, and where the focus goes after a pause.
+- Leaving in mid-flight and coming back by the browser's Back, after another tab had saved a score.
+  She was paused, and both scores were kept. So was a saved score for an unknown island.
+- A day on the real clock, which took 96 seconds, and days begun at 24, 60 and 144 frames a second.
+  The title left running for 32 minutes of game time, and 300 pauses and restarts.
+- README.md's gaps about merging, in a scratch test of the rules. The ten perfect flights have three
+  merges, and none made a cloud younger. Three clouds that touched at once gave the same cloud in
+  either order.
+
+### Bug: after going back to dawn, a key that was already down sets her flying
+
+- **Input:** Fly Pippin Isle for the nest, and hold Space throughout, with the key repeating as a
+  keyboard's does. After ten seconds, click Pause and then "Back a circuit" with the mouse. This is
+  TICKET.md's case 1, a circuit earlier.
+- **Right answer:** She waits on the nest. TICKET.md lists dawn among the places that she returns to,
+  and says "Everything then waits". README.md adds that a fresh press sets her going, and "A key that
+  was already down doesn't."
+- **What it did:** She took off at the key's next repeat, and went on beating. Three seconds later she
+  was over the first lake, with strength for three beats.
+- **How widely:** With Space or the up arrow, when going back from as late as tick 720. From tick 721
+  she waits, as she should. "Start over" takes off in the same way, so if "At dawn it's the same as
+  starting over" is meant to allow this, it's README.md's sentence that is wrong.
+
+### For the owner to decide
+
+1. **In high contrast, the plumes gauge always shows three.** With forced colors emulated, as for
+   Windows' contrast themes, take off on Pippin Isle and glide until she has scraped twice. The two
+   lost plumes are as black as the one that's left. The strength gauge is barely visible too, and the
+   map's key loses its marks.
+2. **With large text on a small screen, the last islands are off the title, which doesn't scroll.**
+   Set the browser's font size to 20, in a window of 320 by 568 or 568 by 300, or to 24 at 640 by 400.
+   Dry Teeth is below the edge, and the wheel doesn't bring it up. Tab does, and "Next island" still
+   leads there.
+3. **P doesn't pause on a Russian keyboard,** where that key types "з". Escape pauses too, but neither
+   README.md nor the help says so.
+4. **"Fly it yourself" covers the end of "Haymaker's"** in the heading, during that island's recording
+   on a touch screen of 320 by 568.
