@@ -41,6 +41,14 @@ pub fn hold(tab: BrowserTab, time: Duration) {
   tab.key_up("space")
 }
 
+// Lets time pass while a key that's down repeats. A repeat is slow to send, so it's one a second.
+pub fn keep_holding(tab: BrowserTab, key: Str, time: Duration) {
+  for _ in 0..time.ms() / 1000 {
+    tab.key_repeat(key)
+    wait(1s)
+  }
+}
+
 // On Pippin Isle she comes down to the first lake, and makes four beats there: 4 + 2 + 2 + 2.
 pub fn raise_a_storm(tab: BrowserTab) {
   tab.press("space")
