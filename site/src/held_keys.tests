@@ -1,5 +1,5 @@
 // Keys that are still down from before, and go on repeating.
-import test_tabs { BrowserTab, css, wait }
+import test_tabs { BrowserTab, becomes_true, css, wait }
 import ./player { keep_holding, open_on_the_nest, sideways, upright }
 
 with test_tabs
@@ -45,4 +45,55 @@ test "Space that's held to the end leaves the result in sight, and a fresh press
   tab.press("space")
   wait(500ms)
   expect headline_y(tab) < top
+}
+
+// Each of these scrolls a page, or moves its focus.
+const scrolling_keys = ["space", "up", "down", "pageup", "pagedown", "home", "end", "tab"]
+
+// She glides to the ground, and the key goes down as she lands.
+fn fall_holding(tab: BrowserTab, key: Str) {
+  tab.set_frame_rate(4)
+  tab.tap(css("canvas"))
+  expect becomes_true(30s, () => tab.is_visible("She's down."))
+  tab.key_down(key)
+  hold_until_the_report(tab, key)
+}
+
+test "no key that's still down from before moves the report, wherever it has been scrolled to" {
+  set_time_limit(300s)
+  key = each(scrolling_keys)
+  tab = open_on_the_nest()
+  fall_holding(tab, key)
+  top = headline_y(tab)
+  keep_holding(tab, key, 2s)
+  expect headline_y(tab) == top and is_result_in_sight(tab)
+
+  tab.scroll_by(css(".report"), 0.0, 40.0)
+  keep_holding(tab, key, 2s)
+  expect headline_y(tab) == top - 40.0 and tab.is_focused(css(".report h1"))
+}
+
+test "a finger scrolls the report, and so does a key pressed there, but only on that report" {
+  set_time_limit(300s)
+  tab = open_on_the_nest()
+  fall_holding(tab, "down")
+  top = headline_y(tab)
+  tab.finger_down(css(".report"), 100.0, 150.0)
+  tab.finger_move(css(".report"), 100.0, 110.0)
+  tab.finger_up()
+  dragged = headline_y(tab)
+  expect dragged < top
+
+  tab.key_up("down")
+  tab.key_down("down")
+  wait(500ms)
+  pressed = headline_y(tab)
+  keep_holding(tab, "down", 1s)
+  expect headline_y(tab) < pressed < dragged
+
+  tab.click("Fly again")
+  tab.tap(css("canvas"))
+  expect becomes_true(30s, () => tab.count(css(".report")) == 1)
+  keep_holding(tab, "down", 2s)
+  expect headline_y(tab) == top
 }
