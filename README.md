@@ -47,6 +47,9 @@ too. P pauses, B goes back a circuit, R starts over and M mutes.
 - There's a star for getting home, one for four fifths of the loads and one for all of them. The
   best for each island is kept in the browser as soon as she's down, with the rain that's to come.
 
+The report stays at its top until you scroll it, with the wheel, a finger or a fresh press of a key.
+A key that's still down from before never moves it.
+
 For someone who has asked for less motion, the title's picture is wholly still, and lightning is
 drawn on no screen. A flight otherwise moves as ever. The setting is followed without a reload.
 

@@ -24,6 +24,9 @@ const commands = [
 
 var listener = shortcuts.Listener()
 
+// For each key, the number of the last flight on whose report it was pressed.
+var pressed_on_report = Map<Text, Int>()
+
 // During a flight, Space mustn't scroll the page or press a button that has kept the focus.
 fn claim_beat_key(event: KeyEvent) -> Bool {
   is_hers = game.is_under_way and not game.is_paused and event.key is " " | "ArrowUp"
@@ -31,7 +34,14 @@ fn claim_beat_key(event: KeyEvent) -> Bool {
   is_hers
 }
 
+// A key that's still down from before the report mustn't scroll it or move its focus.
+fn keep_report_still(event: KeyEvent) {
+  if not event.repeat { @pressed_on_report[event.key] = game.flight_number }
+  if @pressed_on_report.get(event.key) != game.flight_number { event.prevent_default() }
+}
+
 fn key_down(event: KeyEvent) {
+  if game.phase == :harvest { keep_report_still(event) }
   if claim_beat_key(event) {
     // A key that's still down from before she went back mustn't set her going.
     if not (event.repeat and game.phase == :waiting) { game.press(event.key) }
