@@ -1,11 +1,13 @@
 #!/usr/bin/env python3
 """Checks screenshots of the title. A page test can read only the canvas, and not what's over it."""
 import re
-import struct
 import subprocess
 import sys
-import zlib
 from pathlib import Path
+
+from pixels import contrast, rows_of
+
+WHITE = (255, 255, 255)
 
 failures = []
 
@@ -28,41 +30,12 @@ def picture(name):
     return Path(f"tmp/screenshots/{name}.png")
 
 
-def top_rows(name, count):
-    """The first rows of a picture, as lists of (red, green, blue)."""
-    png, at, packed = picture(name).read_bytes(), 8, b""
-    width, _, _, color_type = struct.unpack(">IIBB", png[16:26])
-    while at < len(png):
-        size, kind = struct.unpack(">I4s", png[at : at + 8])
-        packed += png[at + 8 : at + 8 + size] if kind == b"IDAT" else b""
-        at += size + 12
-
-    step = {2: 3, 6: 4}[color_type]
-    raw, length = zlib.decompress(packed), width * step
-    rows, above = [], [0] * (step + length)
-    for start in range(0, count * (length + 1), length + 1):
-        row = [0] * step
-        for x, byte in enumerate(raw[start + 1 : start + 1 + length]):
-            left, up, corner = row[x], above[x + step], above[x]
-            paeth = min(left, up, corner, key=lambda near: abs(left + up - corner - near))
-            row.append((byte + (0, left, up, (left + up) // 2, paeth)[raw[start]]) % 256)
-        rows.append([row[x : x + 3] for x in range(step, step + length, step)])
-        above = row
-    return rows
-
-
-def contrast_with_white(pixel):
-    shares = [value / 255 for value in pixel]
-    red, green, blue = (s / 12.92 if s <= 0.04 else ((s + 0.055) / 1.055) ** 2.4 for s in shares)
-    return 1.05 / (0.2126 * red + 0.7152 * green + 0.0722 * blue + 0.05)
-
-
 def check_subtitle(name, box):
     """Letters fill under half of any 16 columns, so the median there is what's behind them."""
     x, y, width, height = (round(float(number)) for number in box)
-    rows = top_rows(name, y + height)[y:]
+    rows = rows_of(picture(name).read_bytes(), y + height)[y:]
     for left in range(x, x + width - 16, 16):
-        contrasts = sorted(contrast_with_white(p) for row in rows for p in row[left : left + 16])
+        contrasts = sorted(contrast(p, WHITE) for row in rows for p in row[left : left + 16])
         behind = contrasts[len(contrasts) // 2]
         if behind < 4.5:
             failures.append(f"{name}: the subtitle's contrast is {behind:.1f} at x = {left}")

@@ -1,0 +1,160 @@
+"""Drives the built site in Chromium, for what a page test can't set: forced colors and font size."""
+import base64
+import functools
+import http.server
+import json
+import os
+import shutil
+import subprocess
+import tempfile
+import threading
+import time
+
+from pixels import rows_of
+
+# Frames come only when they're asked for, so a flight goes the same way on any machine.
+FRAMES_BY_HAND = """{
+  let now = 0, waiting = [];
+  window.requestAnimationFrame = callback => waiting.push(callback);
+  window.nextFrame = async milliseconds => {
+    now += milliseconds;
+    for (const callback of waiting.splice(0)) callback(now);
+    await new Promise(done => setTimeout(done));
+  };
+}"""
+
+
+class QuietFiles(http.server.SimpleHTTPRequestHandler):
+    def log_message(self, *_):
+        pass
+
+
+class Tab:
+    """Use it in a `with`, which ends the browser and the server."""
+
+    def __enter__(self):
+        files = functools.partial(QuietFiles, directory=os.environ["SITE"])
+        self.server = http.server.ThreadingHTTPServer(("127.0.0.1", 0), files)
+        threading.Thread(target=self.server.serve_forever, daemon=True).start()
+
+        self.profile = tempfile.TemporaryDirectory(ignore_cleanup_errors=True)
+        program = os.environ.get("CHROME") or shutil.which("chromium") or os.environ["CHROME_PATH"]
+        flags = ["--headless", "--disable-gpu", "--disable-dev-shm-usage", "--mute-audio"]
+        flags += ["--disable-background-networking", "--disable-smooth-scrolling"]
+        flags += ["--remote-debugging-pipe", f"--user-data-dir={self.profile.name}"]
+        flags += ["--no-sandbox"] if os.environ.get("STET_NO_BROWSER_SANDBOX") else []
+
+        # Chromium takes its commands on descriptor 3, and answers on 4.
+        command = ["sh", "-c", 'exec "$@" 3<&0 4>&1 </dev/null >/dev/null 2>&1', "sh", program]
+        self.browser = subprocess.Popen(command + flags, stdin=subprocess.PIPE, stdout=subprocess.PIPE)
+        self.unread, self.session = b"", {}
+        target = self.send("Target.createTarget", url="about:blank")
+        self.session = self.send("Target.attachToTarget", flatten=True, **target)
+        self.send("Page.enable")
+        self.send("Page.addScriptToEvaluateOnNewDocument", source=FRAMES_BY_HAND)
+        return self
+
+    def __exit__(self, *_):
+        self.browser.stdin.close()
+        self.browser.wait()
+        self.server.shutdown()
+        self.profile.cleanup()
+
+    def send(self, method, **params):
+        message = {"id": 1, "method": method, "params": params, **self.session}
+        self.browser.stdin.write(json.dumps(message).encode() + b"\0")
+        self.browser.stdin.flush()
+        while True:
+            while b"\0" not in self.unread:
+                more = self.browser.stdout.read1()
+                assert more, "Chromium has stopped"
+                self.unread += more
+            text, self.unread = self.unread.split(b"\0", 1)
+            reply = json.loads(text)
+            if "id" in reply:
+                assert "result" in reply, reply
+                return reply["result"]
+
+    def run(self, script):
+        reply = self.send("Runtime.evaluate", expression=script, awaitPromise=True, returnByValue=True)
+        assert "exceptionDetails" not in reply, reply
+        return reply["result"].get("value")
+
+    def resize(self, width, height):
+        size = {"width": width, "height": height, "deviceScaleFactor": 1, "mobile": False}
+        self.send("Emulation.setDeviceMetricsOverride", **size)
+
+    def force_colors(self, theme):
+        features = {"forced-colors": "active", "prefers-color-scheme": theme}
+        listed = [{"name": name, "value": value} for name, value in features.items()]
+        self.send("Emulation.setEmulatedMedia", features=listed)
+
+    def open_title(self):
+        self.run("window.isOld = true")
+        self.send("Page.navigate", url=f"http://127.0.0.1:{self.server.server_port}/")
+        assert becomes_true(lambda: self.run("!window.isOld && !!document.querySelector('.title')"))
+        self.run("nextFrame(0)")
+
+    def texts(self, selector):
+        return self.run(f"{matches(selector)}.map(each => each.textContent)")
+
+    def boxes(self, selector):
+        """The left, top, right and bottom of each match."""
+        return self.run(
+            f"{matches(selector)}.map(each => each.getBoundingClientRect())"
+            ".map(box => [box.left, box.top, box.right, box.bottom])"
+        )
+
+    def button(self, label):
+        """The box of the first button whose words begin so."""
+        words = self.texts("button")
+        return next(box for box, text in zip(self.boxes("button"), words) if text.startswith(label))
+
+    def click(self, box):
+        for kind in ["mousePressed", "mouseReleased"]:
+            self.send("Input.dispatchMouseEvent", type=kind, button="left", clickCount=1, **middle(box))
+
+    def press(self, key):
+        for kind in ["keyDown", "keyUp"]:
+            self.send("Input.dispatchKeyEvent", type=kind, key=key)
+
+    def pass_ticks(self, count):
+        """A frame is at most seven ticks long, and a little over so that none is lost to rounding."""
+        for done in range(0, count, 7):
+            self.run(f"nextFrame({min(count - done, 7) * 1000 / 30 + 0.001})")
+
+    def fly(self, beats, until):
+        """Takes off, begins a beat in each of these ticks, and stops after that many."""
+        for tick, next_tick in zip(beats, beats[1:] + [until]):
+            self.press(" ")
+            self.pass_ticks(next_tick - tick)
+
+    def glide_to_the_report(self):
+        assert becomes_true(lambda: self.pass_ticks(30) or self.texts(".report"), seconds=120)
+
+    def screenshot(self, **options):
+        self.run("document.getAnimations().forEach(each => each.finish())")
+        return base64.b64decode(self.send("Page.captureScreenshot", **options)["data"])
+
+    def pixels(self, box):
+        left, top, right, bottom = (round(edge) for edge in box)
+        clip = {"x": left, "y": top, "width": right - left, "height": bottom - top, "scale": 1}
+        return rows_of(self.screenshot(clip=clip))
+
+
+def matches(selector):
+    return f"[...document.querySelectorAll({json.dumps(selector)})]"
+
+
+def middle(box):
+    left, top, right, bottom = box
+    return {"x": (left + right) / 2, "y": (top + bottom) / 2}
+
+
+def becomes_true(condition, seconds=20):
+    deadline = time.monotonic() + seconds
+    while not condition():
+        if time.monotonic() > deadline:
+            return False
+        time.sleep(0.02)
+    return True
