@@ -1,16 +1,22 @@
-"""Drives the built site in Chromium, for what a page test can't set: forced colors and font size."""
+"""Drives the built site in Chromium, since a page test can't force colors or set a font size."""
 import base64
 import functools
 import http.server
 import json
 import os
 import shutil
-import subprocess
 import tempfile
 import threading
 import time
+from subprocess import PIPE, Popen
 
 from pixels import rows_of
+
+# The fifteen sizes of screen, as in site/src/player.tests.
+SIZES = [
+    (320, 568), (360, 640), (375, 550), (390, 800), (390, 844), (600, 700), (768, 1024),
+    (568, 300), (640, 400), (667, 320), (700, 600), (740, 300), (800, 390), (844, 340), (1280, 600),
+]
 
 # Frames come only when they're asked for, so a flight goes the same way on any machine.
 FRAMES_BY_HAND = """{
@@ -46,7 +52,7 @@ class Tab:
 
         # Chromium takes its commands on descriptor 3, and answers on 4.
         command = ["sh", "-c", 'exec "$@" 3<&0 4>&1 </dev/null >/dev/null 2>&1', "sh", program]
-        self.browser = subprocess.Popen(command + flags, stdin=subprocess.PIPE, stdout=subprocess.PIPE)
+        self.browser = Popen(command + flags, stdin=PIPE, stdout=PIPE)
         self.unread, self.session = b"", {}
         target = self.send("Target.createTarget", url="about:blank")
         self.session = self.send("Target.attachToTarget", flatten=True, **target)
@@ -76,7 +82,8 @@ class Tab:
                 return reply["result"]
 
     def run(self, script):
-        reply = self.send("Runtime.evaluate", expression=script, awaitPromise=True, returnByValue=True)
+        options = {"awaitPromise": True, "returnByValue": True}
+        reply = self.send("Runtime.evaluate", expression=script, **options)
         assert "exceptionDetails" not in reply, reply
         return reply["result"].get("value")
 
@@ -84,8 +91,8 @@ class Tab:
         size = {"width": width, "height": height, "deviceScaleFactor": 1, "mobile": False}
         self.send("Emulation.setDeviceMetricsOverride", **size)
 
-    def force_colors(self, theme):
-        features = {"forced-colors": "active", "prefers-color-scheme": theme}
+    def force_colors(self, theme, is_on=True):
+        features = {"forced-colors": "active" if is_on else "none", "prefers-color-scheme": theme}
         listed = [{"name": name, "value": value} for name, value in features.items()]
         self.send("Emulation.setEmulatedMedia", features=listed)
 
@@ -111,15 +118,16 @@ class Tab:
         return next(box for box, text in zip(self.boxes("button"), words) if text.startswith(label))
 
     def click(self, box):
+        point = middle(box)
         for kind in ["mousePressed", "mouseReleased"]:
-            self.send("Input.dispatchMouseEvent", type=kind, button="left", clickCount=1, **middle(box))
+            self.send("Input.dispatchMouseEvent", type=kind, button="left", clickCount=1, **point)
 
     def press(self, key):
         for kind in ["keyDown", "keyUp"]:
             self.send("Input.dispatchKeyEvent", type=kind, key=key)
 
     def pass_ticks(self, count):
-        """A frame is at most seven ticks long, and a little over so that none is lost to rounding."""
+        """A frame is up to seven ticks long, and a little over, so that rounding loses none."""
         for done in range(0, count, 7):
             self.run(f"nextFrame({min(count - done, 7) * 1000 / 30 + 0.001})")
 
@@ -136,10 +144,16 @@ class Tab:
         self.run("document.getAnimations().forEach(each => each.finish())")
         return base64.b64decode(self.send("Page.captureScreenshot", **options)["data"])
 
-    def pixels(self, box):
-        left, top, right, bottom = (round(edge) for edge in box)
-        clip = {"x": left, "y": top, "width": right - left, "height": bottom - top, "scale": 1}
-        return rows_of(self.screenshot(clip=clip))
+    def picture(self, selector):
+        """Pictures an element, and returns a function that gives the rows of a box in it."""
+        left, top, right, bottom = (round(edge) for edge in self.boxes(selector)[0])
+        x, y = left - 4, top - 4
+        clip = {"x": x, "y": y, "width": right + 4 - x, "height": bottom + 4 - y, "scale": 1}
+        rows = rows_of(self.screenshot(clip=clip))
+        return lambda box: [
+            row[round(box[0]) - x : round(box[2]) - x]
+            for row in rows[round(box[1]) - y : round(box[3]) - y]
+        ]
 
 
 def matches(selector):
