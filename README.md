@@ -50,6 +50,10 @@ too. P pauses, B goes back a circuit, R starts over and M mutes.
 The report stays at its top until you scroll it, with the wheel, a finger or a fresh press of a key.
 A key that's still down from before never moves it.
 
+In high contrast, which is the browser's forced colors, the gauges take the theme's colors. The beats
+and plumes that she has left are filled in, and the rest are outlined. A field's bar is solid for its
+loads, and striped for what's due. The marks in the map's key keep the map's own colors.
+
 For someone who has asked for less motion, the title's picture is wholly still, and lightning is
 drawn on no screen. A flight otherwise moves as ever. The setting is followed without a reload.
 

@@ -156,3 +156,15 @@ footer {
   .strength { gap: 2px }
   .strength i { width: 5px; height: 14px }
 }
+
+/* Forced colors drop tints and backgrounds, so what she has is filled in, and the rest is outlined. */
+@media (forced-colors: active) {
+  .tile { background: Canvas }
+  .strength i, .bar { forced-color-adjust: none; background: none; outline: 1px solid CanvasText }
+  .strength i { outline-offset: -1px }
+  .strength .lit { background: CanvasText }
+  .plumes .lit :global(svg) { fill: CanvasText }
+  .plumes span:not(.lit) { opacity: 0.45 }
+  .fields li, .fields .hay { --sure: CanvasText; --changing: CanvasText }
+  .fields li:not(.below) { outline: none }
+}

@@ -78,3 +78,11 @@ footer button:not(.primary):hover { background: #e6d6b2 }
   h1 { font-size: 1.5rem }
   footer { padding-bottom: 0.6rem }
 }
+
+/* The map's colors aren't forced, so its key's marks keep theirs, each on a scrap of its paper. */
+@media (forced-colors: active) {
+  .key i { --paper: #f3e7cb; forced-color-adjust: none; box-shadow: 0 0 0 3px var(--paper) }
+  .key .track { height: 6px; border-block: 2px solid var(--paper) }
+  .key .approach { border: 1px solid #4a3a28 }
+  .key .updraft { background: var(--paper) }
+}

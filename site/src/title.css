@@ -56,6 +56,10 @@ nav button {
 .stars, .stars span { display: flex; color: #fff6 }
 .earned :global(svg) { fill: var(--gold); color: var(--gold) }
 
+@media (forced-colors: active) {
+  .earned :global(svg) { fill: CanvasText; color: CanvasText }
+}
+
 @media (prefers-reduced-motion: reduce) {
   .title { animation: none }
 }
