@@ -21,6 +21,8 @@ SIZES = [
 # Frames come only when they're asked for, so a flight goes the same way on any machine.
 FRAMES_BY_HAND = """{
   let now = 0, waiting = [];
+  const onPaint = requestAnimationFrame.bind(window);
+  window.painted = () => new Promise(done => onPaint(() => onPaint(done)));
   window.requestAnimationFrame = callback => waiting.push(callback);
   window.nextFrame = async milliseconds => {
     now += milliseconds;
@@ -96,6 +98,9 @@ class Tab:
         listed = [{"name": name, "value": value} for name, value in features.items()]
         self.send("Emulation.setEmulatedMedia", features=listed)
 
+    def set_font_size(self, size):
+        self.send("Page.setFontSizes", fontSizes={"standard": size})
+
     def open_title(self):
         self.run("window.isOld = true")
         self.send("Page.navigate", url=f"http://127.0.0.1:{self.server.server_port}/")
@@ -121,6 +126,28 @@ class Tab:
         point = middle(box)
         for kind in ["mousePressed", "mouseReleased"]:
             self.send("Input.dispatchMouseEvent", type=kind, button="left", clickCount=1, **point)
+
+    def tap(self, box):
+        self.touch("touchStart", middle(box))
+        self.touch("touchEnd")
+        self.run("painted()")
+
+    def wheel(self, box, down):
+        self.send("Input.dispatchMouseEvent", type="mouseWheel", deltaX=0, deltaY=down, **middle(box))
+        self.run("painted()")
+
+    def drag(self, box, down):
+        """Scrolls with a finger, which stops before it lifts, so that nothing is flung."""
+        start = middle(box)
+        self.touch("touchStart", start)
+        for share in [0.5, 1]:
+            self.touch("touchMove", {**start, "y": start["y"] - share * down})
+        time.sleep(0.15)
+        self.touch("touchEnd")
+        self.run("painted()")
+
+    def touch(self, kind, *points):
+        self.send("Input.dispatchTouchEvent", type=kind, touchPoints=points)
 
     def press(self, key):
         for kind in ["keyDown", "keyUp"]:
