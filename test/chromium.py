@@ -101,6 +101,9 @@ class Tab:
     def set_font_size(self, size):
         self.send("Page.setFontSizes", fontSizes={"standard": size})
 
+    def set_touch_screen(self, is_on):
+        self.send("Emulation.setTouchEmulationEnabled", enabled=is_on)
+
     def open_title(self):
         self.run("window.isOld = true")
         self.send("Page.navigate", url=f"http://127.0.0.1:{self.server.server_port}/")
