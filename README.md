@@ -54,6 +54,9 @@ In high contrast, which is the browser's forced colors, the gauges take the them
 and plumes that she has left are filled in, and the rest are outlined. A field's bar is solid for its
 loads, and striped for what's due. The marks in the map's key keep the map's own colors.
 
+When large text makes the title taller than the window, the wheel or a finger scrolls it. It has no
+scroll bar, since that would take width from its buttons.
+
 For someone who has asked for less motion, the title's picture is wholly still, and lightning is
 drawn on no screen. A flight otherwise moves as ever. The setting is followed without a reload.
 

@@ -1,16 +1,30 @@
 .title {
   position: absolute;
   inset: 0;
-  display: flex;
-  flex-direction: column;
-  gap: 0.8rem;
-  align-items: center;
-  padding: clamp(0.6rem, 4vh, 2.5rem) 0.6rem clamp(0.6rem, 2.5vh, 1.5rem);
+  overflow-y: auto;
+  /* A scroll bar would take width, and could wrap a title that fits without one. */
+  scrollbar-width: none;
   background: linear-gradient(#1c245070, #0000 26%);
   color: #fff;
   text-align: center;
   animation: appear 0.6s;
 }
+
+.contents {
+  position: relative;
+  display: flex;
+  flex-direction: column;
+  gap: 0.8rem;
+  align-items: center;
+  min-height: 100%;
+  padding: clamp(0.6rem, 4vh, 2.5rem) 0.6rem 0;
+}
+
+/* The room under the islands gives way to large text, so a title that only just fits doesn't scroll. */
+.contents::after { content: ""; flex: 1 0 0px; max-height: clamp(0.6rem, 2.5vh, 1.5rem); margin-top: -0.8rem }
+
+/* One that's taller than the window scrolls anyway, and this gives it that room again. */
+.contents::before { content: ""; position: absolute; inset: 100% 0 auto; height: min((100% - 100dvh) * 99, 0.6rem) }
 
 hgroup { text-shadow: 0 2px 14px #16204ab0 }
 h1 { font-size: clamp(1.9rem, min(5.5vw, 8.5vh), 4.6rem); line-height: 1.05; color: inherit }

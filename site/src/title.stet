@@ -12,20 +12,22 @@ pub view Title() {
   var shows_rules = false
 
   <div class="title">
-    <hgroup>
-      <h1>"Wings That Make Weather"</h1>
-      <p>"Her wingbeats raise storms. Water the orchards, spare the hay, and get home."</p>
-    </hgroup>
-    <div class="row actions">
-      <GoalChoice/>
-      <button class="primary" autofocus on.click={game.begin(game.level)}>
-        "Fly {game.level.title}"
-      </button>
-      <button class="glass" on.click={@shows_rules = true}>"How to fly"</button>
+    <div class="contents">
+      <hgroup>
+        <h1>"Wings That Make Weather"</h1>
+        <p>"Her wingbeats raise storms. Water the orchards, spare the hay, and get home."</p>
+      </hgroup>
+      <div class="row actions">
+        <GoalChoice/>
+        <button class="primary" autofocus on.click={game.begin(game.level)}>
+          "Fly {game.level.title}"
+        </button>
+        <button class="glass" on.click={@shows_rules = true}>"How to fly"</button>
+      </div>
+      <nav aria-label="Islands">
+        for level in Level.all { <IslandButton level={level}/> }
+      </nav>
     </div>
-    <nav aria-label="Islands">
-      for level in Level.all { <IslandButton level={level}/> }
-    </nav>
   </div>
   if @shows_rules {
     <dialog.Dialog aria-label="How to fly" on.close={@shows_rules = false}>
