@@ -1,6 +1,6 @@
 // Keys that are still down from before, and go on repeating.
 import test_tabs { BrowserTab, becomes_true, css, wait }
-import ./player { keep_holding, open_on_the_nest, sideways, upright }
+import ./player { keep_holding, open_on_the_nest, sideways, strength, upright }
 
 with test_tabs
 
@@ -96,4 +96,29 @@ test "a finger scrolls the report, and so does a key pressed there, but only on 
   expect becomes_true(30s, () => tab.count(css(".report")) == 1)
   keep_holding(tab, "down", 2s)
   expect headline_y(tab) == top
+}
+
+fn is_on_the_nest(tab: BrowserTab) -> Bool {
+  tab.texts(css(".prompt strong")) == ["Press Space or tap to take off"] and strength(tab) == 10
+}
+
+test "after B with Space still down she waits at dawn, and a fresh press flies the usual day" {
+  set_time_limit(600s)
+  tab = open_on_the_nest()
+  tab.set_frame_rate(4)
+  tab.key_down("space")
+  keep_holding(tab, "space", 10s)
+  tab.press("b")
+  keep_holding(tab, "space", 3s)
+  expect is_on_the_nest(tab)
+
+  tab.key_up("space")
+  tab.key_down("space")
+  hold_until_the_report(tab, "space")
+  expect tab.texts(css(".report :is(h1, .total)")) == ["Home by dusk", "10 of 54 loads harvested"]
+  expect tab.texts(css(".key li"))[0] == "20 beats lifted 40 units of water."
+
+  tab.click("Fly again")
+  keep_holding(tab, "space", 3s)
+  expect is_on_the_nest(tab)
 }
