@@ -1,6 +1,6 @@
 // Keys that are still down from before, and go on repeating.
 import test_tabs { BrowserTab, becomes_true, css, wait }
-import ./player { keep_holding, open_on_the_nest, sideways, strength, upright }
+import ./player { keep_holding, open_on_the_nest, open_title, sideways, strength, upright }
 
 with test_tabs
 
@@ -121,4 +121,53 @@ test "after B with Space still down she waits at dawn, and a fresh press flies t
   tab.click("Fly again")
   keep_holding(tab, "space", 3s)
   expect is_on_the_nest(tab)
+}
+
+// Where the player is, and the keys and buttons that lead from there to the nest at dawn.
+const ways_to_the_nest: List<(Text, List<Text>)> = [
+  ("title", ["Fly Pippin Isle"]),
+  ("nest", ["Pause", "Fly on"]),
+  ("flight", ["b"]),
+  ("flight", ["r"]),
+  ("flight", ["Pause", "Back a circuit"]),
+  ("flight", ["Pause", "Start over"]),
+  ("circuit 2", ["b", "b"]),
+  ("report", ["b"]),
+  ("report", ["r"]),
+  ("report", ["Fly again"]),
+  ("report", ["Back a circuit"]),
+  ("report", ["Next island"]),
+  ("report", ["Watch a perfect flight", "Fly it yourself"]),
+]
+
+test "however she comes to be on the nest at dawn, only a fresh press sets her going" {
+  set_time_limit(300s)
+  (start, steps) = each(ways_to_the_nest)
+  tab = if start == "title" { open_title() } else { open_on_the_nest() }
+  tab.set_frame_rate(4)
+  if start == "report" {
+    tab.press("space")
+    expect becomes_true(30s, () => tab.count(css(".report")) == 1)
+  }
+
+  for key in ["space", "up"] { tab.key_down(key) }
+  match start {
+    "nest" => tab.press("r")
+    "flight" => wait(2s)
+    "circuit 2" => wait(25s)
+    else => {}
+  }
+
+  for step in steps {
+    if step.size == 1 { tab.press(step) } else { tab.click(step) }
+  }
+
+  for key in ["space", "up"] { keep_holding(tab, key, 1s) }
+  expect is_on_the_nest(tab)
+
+  // Two seconds of holding are four beats.
+  for key in ["space", "up"] { tab.key_up(key) }
+  tab.key_down("up")
+  keep_holding(tab, "up", 2s)
+  expect strength(tab) == 6
 }
