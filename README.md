@@ -23,7 +23,8 @@ otherwise be had for nothing.
 ## How to play
 
 **Hold Space to beat her wings, and let go to glide.** The up arrow, the mouse and a finger work
-too. P pauses, B goes back a circuit, R starts over and M mutes.
+too. P pauses, B goes back a circuit, R starts over and M mutes. However she comes to be on the nest
+at dawn, only a fresh press sets her going, and never a key that's still down from before.
 
 - A downstroke over a lake or a marsh lifts 4 units of water from down in the mist, or 2 from above
   it. It needs at least 4 units of mist beneath it, and the mist doesn't come back that day.

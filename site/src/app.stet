@@ -43,8 +43,8 @@ fn keep_report_still(event: KeyEvent) {
 fn key_down(event: KeyEvent) {
   if game.phase == :harvest { keep_report_still(event) }
   if claim_beat_key(event) {
-    // A key that's still down from before she went back mustn't set her going.
-    if not (event.repeat and game.phase == :waiting) { game.press(event.key) }
+    // A key that's still down from before she came to the nest mustn't set her going.
+    if not (event.repeat and game.is_on_the_nest) { game.press(event.key) }
   } else if not event.repeat and @listener.press(event, commands) is some(shortcut) {
     match shortcut {
       :pause => game.pause()

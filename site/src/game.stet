@@ -39,6 +39,9 @@ pub var pilot = Pilot.recording
 // Whether the island's recorded flight is being played, in place of the player's own.
 pub live is_replay = @pilot == :recording
 
+// She stays there until she's set going.
+pub live is_on_the_nest = @phase is :perched | :waiting
+
 pub live is_under_way = @phase is :perched | :waiting | :flying | :evening
 
 // This goes up as a flight begins or goes back, so that the picture knows to start afresh.
@@ -121,7 +124,7 @@ pub fn pause() {
 pub fn resume() { @is_paused = false }
 
 pub fn press(control: Str) {
-  if @phase is :perched | :waiting { @phase = :flying }
+  if @is_on_the_nest { @phase = :flying }
   if @held.has(control) { return }
   @held.add(control)
   @is_tap_waiting = true
