@@ -24,7 +24,8 @@ otherwise be had for nothing.
 
 **Hold Space to beat her wings, and let go to glide.** The up arrow, the mouse and a finger work
 too. P pauses, B goes back a circuit, R starts over and M mutes. However she comes to be on the nest
-at dawn, only a fresh press sets her going, and never a key that's still down from before.
+at dawn, only a fresh press sets her going, and never a key that's still down from before. Every
+button answers a tap just once, whether or not another finger is down, and that tap asks for no beat.
 
 - A downstroke over a lake or a marsh lifts 4 units of water from down in the mist, or 2 from above
   it. It needs at least 4 units of mist beneath it, and the mist doesn't come back that day.
@@ -230,6 +231,7 @@ listened to it.
 | scene/ | The picture, which only reads a flight. Begin with scene.stet |
 | game.stet, saved.stet | The page's state |
 | app.stet and the other views | The controls, the title, the gauges and the report |
+| fingers.stet | Taps on a button while another finger is down |
 
 It uses Stet's look, icons, dialog, tooltips, shortcuts and data table. The beat keys don't go
 through the shortcuts, which hear a press and not a hold, and the help names its four shortcuts in

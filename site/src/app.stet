@@ -1,6 +1,8 @@
 // A game in which an enormous bird raises storms with her wingbeats, to water an island's orchards.
+import browser
 import widgets/shortcuts { Command }
 import widgets/tooltips
+import ./fingers
 import ./game
 import ./hud { Hud }
 import ./pause { PauseDialog }
@@ -70,7 +72,7 @@ task pause_on_leaving {
 }
 
 view Page() {
-  <main class="light" on.keydown={key_down(event)} on.keyup={key_up(event)}>
+  <main class="light" on.mount={fingers.hear_every_tap(element)} on.keydown={key_down(event)} on.keyup={key_up(event)}>
     <Stage/>
     match game.phase {
       :title => <Title/>
