@@ -10,15 +10,9 @@ one has been tried only in Chromium.
 
     stet run --watch    # serves it at http://127.0.0.1:8080, and needs Node 22.15 or later
     stet test           # runs the tests, some of them in Chromium
-    stet test --scripts # checks screenshots of the title too, and needs Python 3
+    stet test --scripts # checks the title's picture, high contrast and large text too, with Python 3
     stet prove          # proves the claims
     stet release        # writes the site to site/dist
-
-## A question for the owner
-
-Should a day that's taken over from a recording, by going back in it, count toward the best score?
-For now it doesn't, since a recording's score is never saved, and three perfect circuits would
-otherwise be had for nothing.
 
 ## How to play
 
@@ -216,6 +210,14 @@ These too are only tested:
   heading, the gauges, the picture and the report follow. That a day which is partly a recording
   isn't saved. That on the fifteen sizes of screen the prompt leaves her in sight, and the report's
   headline, loads and buttons are all in sight, with a mouse or a touch screen.
+- That a key which is still down from before never sets her going, by thirteen ways to the nest at
+  dawn, and never moves the report, for each key that scrolls or moves the focus.
+- That the flight's buttons answer a tap just once, whenever another finger lands, slides or lifts,
+  and that the other screens' buttons answer a second finger. The touch screen is an emulated one.
+- That in high contrast, as Chromium emulates its light and dark themes, the gauges' pixels say what
+  their words do, and the key's marks have the map's colors.
+- That with a font size of 24, every button can be brought wholly into sight on the fifteen sizes of
+  screen, and that a title which fits doesn't scroll.
 - That less motion stills the title and stops the lightning, and that neither it nor the screen's
   size changes the weather or the score.
 - That the title's subtitle stands out from whatever passes behind it.
@@ -232,6 +234,9 @@ listened to it.
 | game.stet, saved.stet | The page's state |
 | app.stet and the other views | The controls, the title, the gauges and the report |
 | fingers.stet | Taps on a button while another finger is down |
+
+A page test can't force colors or set a font size, so two scripts in test/ drive the built site in
+Chromium themselves, by way of test/chromium.py.
 
 It uses Stet's look, icons, dialog, tooltips, shortcuts and data table. The beat keys don't go
 through the shortcuts, which hear a press and not a hold, and the help names its four shortcuts in
