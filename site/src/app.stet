@@ -72,7 +72,12 @@ task pause_on_leaving {
 }
 
 view Page() {
-  <main class="light" on.mount={fingers.hear_every_tap(element)} on.keydown={key_down(event)} on.keyup={key_up(event)}>
+  <main
+    class="light"
+    on.mount={fingers.hear_every_tap(element)}
+    on.keydown={key_down(event)}
+    on.keyup={key_up(event)}
+  >
     <Stage/>
     match game.phase {
       :title => <Title/>

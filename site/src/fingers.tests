@@ -1,6 +1,6 @@
 // Tapping a button, with and without another finger on the screen.
 import test_tabs { BrowserTab, becomes_true, css, open_blank_tab, wait }
-import ./player { strength }
+import ./player { is_at_dawn, strength }
 
 with test_tabs
 
@@ -73,8 +73,6 @@ fn tap_in_order(tab: BrowserTab, button: Str, moves: [Move]) {
   wait(500ms)
 }
 
-fn is_on_the_nest(tab: BrowserTab) -> Bool { tab.is_visible("Press Space or tap to take off") }
-
 fn glide_to_the_report(tab: BrowserTab) {
   expect becomes_true(40s, () => tab.count(css(".report")) == 1)
 }
@@ -95,7 +93,7 @@ test "each of the flight's buttons answers a tap just once, whatever another fin
   glide_to_the_report(tab)
   tab.tap("Watch a perfect flight")
   tap_in_order(tab, "Fly it yourself", moves)
-  expect is_on_the_nest(tab)
+  expect is_at_dawn(tab)
 }
 
 test "with a finger left on the island, every screen's buttons answer, and ask for no beat" {
@@ -106,7 +104,7 @@ test "with a finger left on the island, every screen's buttons answer, and ask f
   glide_to_the_report(tab)
   for button in ["Fly again", "Mute"] { tap_with_a_second_finger(tab, button) }
   wait(1s)
-  expect is_on_the_nest(tab) and is_muted(tab) and strength(tab) == 10
+  expect is_at_dawn(tab) and is_muted(tab)
 
   for button in ["Pause", "Islands", "How to fly"] { tap_with_a_second_finger(tab, button) }
   expect tab.is_visible("A cloud of 10 becomes a storm.")

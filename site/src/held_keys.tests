@@ -1,6 +1,8 @@
 // Keys that are still down from before, and go on repeating.
 import test_tabs { BrowserTab, becomes_true, css, wait }
-import ./player { keep_holding, open_on_the_nest, open_title, sideways, strength, upright }
+import ./player {
+  is_at_dawn, keep_holding, open_on_the_nest, open_title, sideways, strength, upright,
+}
 
 with test_tabs
 
@@ -98,10 +100,6 @@ test "a finger scrolls the report, and so does a key pressed there, but only on 
   expect headline_y(tab) == top
 }
 
-fn is_on_the_nest(tab: BrowserTab) -> Bool {
-  tab.texts(css(".prompt strong")) == ["Press Space or tap to take off"] and strength(tab) == 10
-}
-
 test "after B with Space still down she waits at dawn, and a fresh press flies the usual day" {
   set_time_limit(600s)
   tab = open_on_the_nest()
@@ -110,7 +108,7 @@ test "after B with Space still down she waits at dawn, and a fresh press flies t
   keep_holding(tab, "space", 10s)
   tab.press("b")
   keep_holding(tab, "space", 3s)
-  expect is_on_the_nest(tab)
+  expect is_at_dawn(tab)
 
   tab.key_up("space")
   tab.key_down("space")
@@ -120,7 +118,7 @@ test "after B with Space still down she waits at dawn, and a fresh press flies t
 
   tab.click("Fly again")
   keep_holding(tab, "space", 3s)
-  expect is_on_the_nest(tab)
+  expect is_at_dawn(tab)
 }
 
 // Where the player is, and the keys and buttons that lead from there to the nest at dawn.
@@ -163,7 +161,7 @@ test "however she comes to be on the nest at dawn, only a fresh press sets her g
   }
 
   for key in ["space", "up"] { keep_holding(tab, key, 1s) }
-  expect is_on_the_nest(tab)
+  expect is_at_dawn(tab)
 
   // Two seconds of holding are four beats.
   for key in ["space", "up"] { tab.key_up(key) }

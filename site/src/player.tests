@@ -58,6 +58,11 @@ pub fn raise_a_storm(tab: BrowserTab) {
 
 pub fn strength(tab: BrowserTab) -> Int { tab.count(css(".strength .lit")) }
 
+// Whether she's on the nest with all her strength, and has yet to take off.
+pub fn is_at_dawn(tab: BrowserTab) -> Bool {
+  tab.texts(css(".prompt strong")) == ["Press Space or tap to take off"] and strength(tab) == 10
+}
+
 // Begins a beat in each of these ticks, which are multiples of 5, and returns as the last begins. A
 // pause cancels the beat that comes with taking off.
 pub fn fly(tab: BrowserTab, presses: [Int]) {
