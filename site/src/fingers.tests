@@ -1,6 +1,6 @@
 // Tapping a button, with and without another finger on the screen.
 import test_tabs { BrowserTab, becomes_true, css, open_blank_tab, wait }
-import ./player { is_at_dawn, strength }
+import ./player { is_waiting_for, strength }
 
 with test_tabs
 
@@ -93,7 +93,7 @@ test "each of the flight's buttons answers a tap just once, whatever another fin
   glide_to_the_report(tab)
   tab.tap("Watch a perfect flight")
   tap_in_order(tab, "Fly it yourself", moves)
-  expect is_at_dawn(tab)
+  expect is_waiting_for(tab, 1)
 }
 
 test "with a finger left on the island, every screen's buttons answer, and ask for no beat" {
@@ -104,7 +104,7 @@ test "with a finger left on the island, every screen's buttons answer, and ask f
   glide_to_the_report(tab)
   for button in ["Fly again", "Mute"] { tap_with_a_second_finger(tab, button) }
   wait(1s)
-  expect is_at_dawn(tab) and is_muted(tab)
+  expect is_waiting_for(tab, 1) and is_muted(tab)
 
   for button in ["Pause", "Islands", "How to fly"] { tap_with_a_second_finger(tab, button) }
   expect tab.is_visible("A cloud of 10 becomes a storm.")

@@ -1,18 +1,12 @@
 // Choosing between the nest and the eyrie, and keeping their scores apart.
 import test_tabs { BrowserTab, becomes_true, css, wait }
-import ./player { open_on_the_nest, open_title }
+import ./player { open_on_the_nest, open_title, scores }
 
 with test_tabs
 
 const old_scores = `{"best":{"pippin":{"stars":3,"loads":54}}}`
 
 fn chosen(tab: BrowserTab) -> List<Text> { tab.texts(css(".goals [aria-pressed=true]")) }
-
-// The stars and the loads that the title shows for a goal.
-fn scores(tab: BrowserTab, goal: Str) -> (Int, List<Text>) {
-  tab.click(goal)
-  (tab.count(css("nav .earned")), tab.texts(css("nav small")))
-}
 
 fn fall(tab: BrowserTab) {
   tab.set_frame_rate(4)

@@ -1,36 +1,18 @@
 // Going back a circuit, from the pause dialog, the report and the B key.
 import test_tabs { BrowserTab, becomes_true, css, wait }
-import ./player { open_on_the_nest, open_title, strength, watch_the_recording }
+import ./player {
+  fly, is_waiting_for, open_on_the_nest, open_title, scores, strength, take_off_gliding,
+  watch_the_recording, way_home,
+}
 import ./rules/helpers { beats_short_of_the_eyrie }
 
 with test_tabs
 
-// Lets the flight run from one tick to another, and taps the key as each of `presses` begins. Both
-// ends are multiples of 5. A frame is five ticks long, or one where a press falls between those.
-fn run(tab: BrowserTab, from: Int, to: Int, presses: [Int] = []) {
-  var tick = from
-  while tick < to {
-    if presses.has(tick) { tab.press("space") }
-    is_fine = tick % 5 != 0 or presses.any(press => tick < press < tick + 5)
-    next_press = presses.filter(press => press > tick).min() else to
-    next = if is_fine { tick + 1 } else { min(next_press - next_press % 5, to) }
-    tab.set_frame_rate(if is_fine { 30 } else { 6 })
-    wait(Duration.from_ms((next * 100).ceil_div(3) - (tick * 100).ceil_div(3)))
-    tick = next
-  }
-}
-
 fn held_until(tick: Int) -> BrowserTab {
   tab = open_on_the_nest()
   tab.key_down("space")
-  run(tab, 0, tick)
+  fly(tab, 0, tick)
   tab
-}
-
-fn is_waiting_for(tab: BrowserTab, circuit: Int) -> Bool {
-  prompt = if circuit == 1 { "take off" } else { "fly circuit {circuit} again" }
-  tab.texts(css(".circuit")) == ["Circuit {circuit} of 4"]
-    and tab.texts(css(".prompt strong")) == ["Press Space or tap to {prompt}"]
 }
 
 fn plumes(tab: BrowserTab) -> Int { tab.count(css(".plumes .lit")) }
@@ -40,12 +22,6 @@ fn fields(tab: BrowserTab) -> List<Text> { tab.texts(css(".fields li > span")) }
 fn outcome(tab: BrowserTab) -> (Text, Text, Int) {
   expect becomes_true(120s, () => tab.count(css(".report")) == 1)
   (tab.texts(css("h1"))[0], tab.texts(css(".total strong"))[0], tab.count(css(".earned")))
-}
-
-// The stars and the loads that the title shows for a goal.
-fn scores(tab: BrowserTab, goal: Str) -> (Int, List<Text>) {
-  tab.click(goal)
-  (tab.count(css("nav .earned")), tab.texts(css("nav small")))
 }
 
 fn expect_the_day_of_a_held_key(tab: BrowserTab) {
@@ -81,7 +57,7 @@ test "the tick that ends a circuit belongs to it" {
 
   tab.key_up("space")
   tab.key_down("space")
-  run(tab, 720, 1440)
+  fly(tab, 720, 1440)
   tab.set_frame_rate(30)
   wait(34ms)
   tab.press("b")
@@ -160,15 +136,12 @@ test "after a fall she can go back from the evening or the report, and earn her 
   expect scores(tab, "For the nest") == (1, ["10 loads"])
 }
 
-// A pause cancels the beat that comes with taking off.
 fn for_the_eyrie_until(tick: Int) -> BrowserTab {
   tab = open_on_the_nest(goal: :eyrie)
-  for key in ["space", "p", "p"] { tab.press(key) }
-  run(tab, 0, tick, presses: beats_short_of_the_eyrie)
+  take_off_gliding(tab)
+  fly(tab, 0, tick, presses: beats_short_of_the_eyrie)
   tab
 }
-
-fn way_home(tab: BrowserTab) -> List<Text> { tab.texts(css(".way-home strong")) }
 
 test "the fields and the way home go back with her" {
   set_time_limit(600s)
@@ -190,7 +163,7 @@ test "short of the eyrie, she flies the last circuit again, and the best of both
   expect is_waiting_for(tab, 4) and strength(tab) == 6
   expect fields(tab) == ["12 of 24", "10 due", "12 of 20", "10 due", "Keep dry"]
 
-  run(tab, 2160, 2880, presses: beats_short_of_the_eyrie + [2160, 2848])
+  fly(tab, 2160, 2880, presses: beats_short_of_the_eyrie + [2160, 2848])
   expect outcome(tab) == ("Home by dusk", "52 of 54", 2)
   expect tab.texts(css(".key li"))[..2] == [
     "26 beats lifted 72 units of water.",

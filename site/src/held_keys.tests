@@ -1,8 +1,6 @@
 // Keys that are still down from before, and go on repeating.
 import test_tabs { BrowserTab, becomes_true, css, wait }
-import ./player {
-  is_at_dawn, keep_holding, open_on_the_nest, open_title, sideways, strength, upright,
-}
+import ./player { is_waiting_for, keep_holding, open_on_the_nest, open_title, screens, strength }
 
 with test_tabs
 
@@ -33,7 +31,7 @@ test "Space that's held to the end leaves the result in sight, and a fresh press
   hold_until_the_report(tab, "space")
   expect tab.texts(css(".report :is(h1, .total)")) == ["Home by dusk", "10 of 54 loads harvested"]
   keep_holding(tab, "space", 2s)
-  scrolled = (upright + sideways).filter(((width, height)) => {
+  scrolled = screens.filter(((width, height)) => {
     tab.resize(width, height)
     keep_holding(tab, "space", 1s)
     not is_result_in_sight(tab)
@@ -108,7 +106,7 @@ test "after B with Space still down she waits at dawn, and a fresh press flies t
   keep_holding(tab, "space", 10s)
   tab.press("b")
   keep_holding(tab, "space", 3s)
-  expect is_at_dawn(tab)
+  expect is_waiting_for(tab, 1)
 
   tab.key_up("space")
   tab.key_down("space")
@@ -118,7 +116,7 @@ test "after B with Space still down she waits at dawn, and a fresh press flies t
 
   tab.click("Fly again")
   keep_holding(tab, "space", 3s)
-  expect is_at_dawn(tab)
+  expect is_waiting_for(tab, 1)
 }
 
 // Where the player is, and the keys and buttons that lead from there to the nest at dawn.
@@ -161,7 +159,7 @@ test "however she comes to be on the nest at dawn, only a fresh press sets her g
   }
 
   for key in ["space", "up"] { keep_holding(tab, key, 1s) }
-  expect is_at_dawn(tab)
+  expect is_waiting_for(tab, 1)
 
   // Two seconds of holding are four beats.
   for key in ["space", "up"] { tab.key_up(key) }

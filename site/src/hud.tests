@@ -1,6 +1,7 @@
 import test_tabs { BoundingBox, BrowserTab, becomes_true, css, wait }
 import ./player {
-  fly, hold, open_on_the_nest, raise_a_storm, sideways, strength, upright, watch_the_recording,
+  fly, hold, open_on_the_nest, raise_a_storm, screens, strength, take_off_gliding,
+  watch_the_recording, way_home,
 }
 import ./rules/bird
 import ./rules/eyrie { Goal }
@@ -101,7 +102,7 @@ test "on any screen, no gauge or hint covers her or the way ahead, and each can 
   wait(3100ms)
   hold(tab, 2300ms)
   expect tab.count(css(".due")) > 0
-  for (width, height) in upright + sideways {
+  for (width, height) in screens {
     tab.resize(width, height)
     for box in tab.bounding_boxes(css(".hud :is(hgroup, .controls, .prompt, .tile)")) {
       expect not box.overlaps(her_airspace(width, height))
@@ -206,7 +207,7 @@ test "on any screen, the count of the cloud that she has just fed is whole and u
   tab.press("p")
   tab.set_frame_rate(4)
   var unreadable = List<(Int, Int)>()
-  for (width, height) in upright + sideways {
+  for (width, height) in screens {
     tab.resize(width, height)
     wait(2s)
     if not is_count_readable(tab, width, height) { unreadable.push((width, height)) }
@@ -214,8 +215,6 @@ test "on any screen, the count of the cloud that she has just fed is whole and u
 
   expect unreadable == []
 }
-
-fn way_home(tab: BrowserTab) -> List<Text> { tab.texts(css(".way-home strong")) }
 
 test "only a flight for the eyrie has a gauge for the way home" {
   expect way_home(open_on_the_nest()) == []
@@ -225,7 +224,9 @@ test "only a flight for the eyrie has a gauge for the way home" {
 test "the way home comes with a cloud of 8, and goes with a beat too many, a fall or a new start" {
   set_time_limit(300s)
   tab = open_on_the_nest(goal: :eyrie)
-  fly(tab, [65, 110, 125, 160, 175, 190, 220, 360, 440, 455])
+  take_off_gliding(tab)
+  fly(tab, 0, 455, presses: [65, 110, 125, 160, 175, 190, 220, 360, 440])
+  tab.press("space")
   expect way_home(tab) == ["None yet"]
   wait(1s)
   expect way_home(tab) == ["Updraft due"]
@@ -268,7 +269,7 @@ fn layout_faults(tab: BrowserTab, width: Int, height: Int) -> List<Text> {
 
 fn faults_on_any_screen(tab: BrowserTab) -> List<Text> {
   var faults = List<Text>()
-  for (width, height) in upright + sideways {
+  for (width, height) in screens {
     tab.resize(width, height)
     faults.append(layout_faults(tab, width, height))
   }

@@ -1,13 +1,10 @@
 // What the page tests share.
-import test_tabs { BrowserTab, becomes_true, css, open_tab, wait }
+import test_tabs { BrowserTab, TestColor, becomes_true, css, open_tab, wait }
 import ./rules/eyrie { Goal }
 
-// The fifteen sizes of screen.
-pub const upright: List<(Int, Int)> = [
+// The fifteen sizes of screen, first upright and then sideways.
+pub const screens: List<(Int, Int)> = [
   (320, 568), (360, 640), (375, 550), (390, 800), (390, 844), (600, 700), (768, 1024),
-]
-
-pub const sideways: List<(Int, Int)> = [
   (568, 300), (640, 400), (667, 320), (700, 600), (740, 300), (800, 390), (844, 340), (1280, 600),
 ]
 
@@ -58,22 +55,44 @@ pub fn raise_a_storm(tab: BrowserTab) {
 
 pub fn strength(tab: BrowserTab) -> Int { tab.count(css(".strength .lit")) }
 
-// Whether she's on the nest with all her strength, and has yet to take off.
-pub fn is_at_dawn(tab: BrowserTab) -> Bool {
-  tab.texts(css(".prompt strong")) == ["Press Space or tap to take off"] and strength(tab) == 10
+pub fn way_home(tab: BrowserTab) -> List<Text> { tab.texts(css(".way-home strong")) }
+
+// The stars and the loads that the title shows for a goal.
+pub fn scores(tab: BrowserTab, goal: Str) -> (Int, List<Text>) {
+  tab.click(goal)
+  (tab.count(css("nav .earned")), tab.texts(css("nav small")))
 }
 
-// Begins a beat in each of these ticks, which are multiples of 5, and returns as the last begins. A
-// pause cancels the beat that comes with taking off.
-pub fn fly(tab: BrowserTab, presses: [Int]) {
-  tab.set_frame_rate(6)
+// Whether she's waiting on the nest to fly this circuit. At dawn she has all her strength.
+pub fn is_waiting_for(tab: BrowserTab, circuit: Int) -> Bool {
+  prompt = if circuit == 1 { "take off" } else { "fly circuit {circuit} again" }
+  tab.texts(css(".circuit")) == ["Circuit {circuit} of 4"]
+    and tab.texts(css(".prompt strong")) == ["Press Space or tap to {prompt}"]
+    and (circuit > 1 or strength(tab) == 10)
+}
+
+// The color in which the picture and the map outline her way home.
+pub fn is_violet(pixel: TestColor) -> Bool {
+  120 < pixel.r < 160 and pixel.g < 80 and pixel.b > 190
+}
+
+// A pause cancels the beat that comes with taking off.
+pub fn take_off_gliding(tab: BrowserTab) {
   for key in ["space", "p", "p"] { tab.press(key) }
-  var waited = 0ms
-  for tick in presses {
-    due = Duration.from_ms(tick * 1000 / 30)
-    wait(due - waited)
-    waited = due
-    tab.press("space")
+}
+
+// Lets the flight run from one tick to another, and taps the key as each of `presses` begins. Both
+// ends are multiples of 5. A frame is five ticks long, or one where a press falls between those.
+pub fn fly(tab: BrowserTab, from: Int, to: Int, presses: [Int] = []) {
+  var tick = from
+  while tick < to {
+    if presses.has(tick) { tab.press("space") }
+    is_fine = tick % 5 != 0 or presses.any(press => tick < press < tick + 5)
+    next_press = presses.filter(press => press > tick).min() else to
+    next = if is_fine { tick + 1 } else { min(next_press - next_press % 5, to) }
+    tab.set_frame_rate(if is_fine { 30 } else { 6 })
+    wait(Duration.from_ms((next * 100).ceil_div(3) - (tick * 100).ceil_div(3)))
+    tick = next
   }
 }
 

@@ -1,6 +1,6 @@
 import test_tabs { BrowserTab, TestColor, becomes_true, css, open_blank_tab, role, wait }
 import ./player {
-  enlarge, hold, open_on_the_nest, raise_a_storm, sideways, strength, upright, watch_the_recording,
+  enlarge, hold, is_violet, open_on_the_nest, raise_a_storm, screens, strength, watch_the_recording,
 }
 import ./rules/eyrie { Goal }
 import ./rules/helpers { flown }
@@ -247,10 +247,7 @@ fn is_approach_on_map(tab: BrowserTab, place: Int) -> Bool {
 
 // The outline is dashed, so this looks along a fifth of a strip each way.
 fn is_outlined_on_map(tab: BrowserTab, place: Int) -> Bool {
-  [-200, -100, 0, 100, 200].any(step => {
-    pixel = on_map(tab, place + step, 1.905)
-    120 < pixel.r < 160 and pixel.g < 80 and pixel.b > 190
-  })
+  [-200, -100, 0, 100, 200].any(step => is_violet(on_map(tab, place + step, 1.905)))
 }
 
 // Both are clouds of 8, which reach 1,840 each way. They drift on while the last storm rains.
@@ -287,7 +284,7 @@ test "the report doesn't say that a feeble beat lifted her, and the nest's map h
 
 // The sizes of screen on which the heading or a button is cut off, or is under the buttons' bar.
 fn crowded_screens(tab: BrowserTab) -> List<(Int, Int)> {
-  (upright + sideways).filter(((width, height)) => {
+  screens.filter(((width, height)) => {
     tab.resize(width, height)
     (report, bar) = (tab.bounding_box(css(".report")), tab.bounding_box(css(".report footer")))
     is_cut_off = tab.bounding_boxes(css(".report :is(hgroup > *, footer button)")).any(box => {

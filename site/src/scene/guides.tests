@@ -1,5 +1,5 @@
 import test_tabs { BrowserTab, TestColor, becomes_true, css, wait }
-import ../player { enlarge, open_on_the_nest, watch_the_recording }
+import ../player { enlarge, is_violet, open_on_the_nest, watch_the_recording }
 import ./framing { Framing }
 
 with test_tabs
@@ -26,8 +26,6 @@ test "thin air is marked at 6000, and only in a flight for the eyrie" {
 
   expect marked == if goal == :eyrie { [6000.0] } else { [] }
 }
-
-fn is_violet(pixel: TestColor) -> Bool { 120 < pixel.r < 160 and pixel.g < 80 and pixel.b > 190 }
 
 test "the approach is marked along the six strips before the nest, and only for the eyrie" {
   set_time_limit(120s)
