@@ -1,6 +1,6 @@
 // Tapping a button, with and without another finger on the screen.
-import test_tabs { BrowserTab, becomes_true, css, open_blank_tab, wait }
-import ./player { is_waiting_for, strength }
+import test_tabs { BrowserTab, css, open_blank_tab, wait }
+import ./player { is_waiting_for, report_within, strength }
 
 with test_tabs
 
@@ -73,10 +73,6 @@ fn tap_in_order(tab: BrowserTab, button: Str, moves: [Move]) {
   wait(500ms)
 }
 
-fn glide_to_the_report(tab: BrowserTab) {
-  expect becomes_true(40s, () => tab.count(css(".report")) == 1)
-}
-
 test "each of the flight's buttons answers a tap just once, whatever another finger does" {
   set_time_limit(300s)
   moves = each(orders)
@@ -90,7 +86,7 @@ test "each of the flight's buttons answers a tap just once, whatever another fin
   tap_in_order(tab, "Pause", moves)
   expect tab.is_visible("Paused")
   tab.tap("Fly on")
-  glide_to_the_report(tab)
+  expect report_within(40s, tab) == "Down on circuit 1"
   tab.tap("Watch a perfect flight")
   tap_in_order(tab, "Fly it yourself", moves)
   expect is_waiting_for(tab, 1)
@@ -101,7 +97,7 @@ test "with a finger left on the island, every screen's buttons answer, and ask f
   tab = open_on_a_phone()
   touch_the_island(tab)
   for button in ["Pause", "Fly on"] { tap_with_a_second_finger(tab, button) }
-  glide_to_the_report(tab)
+  expect report_within(40s, tab) == "Down on circuit 1"
   for button in ["Fly again", "Mute"] { tap_with_a_second_finger(tab, button) }
   wait(1s)
   expect is_waiting_for(tab, 1) and is_muted(tab)

@@ -1,18 +1,14 @@
 // Choosing between the nest and the eyrie, and keeping their scores apart.
 import test_tabs { BrowserTab, becomes_true, css, wait }
-import ./player { open_on_the_nest, open_title, scores }
+import ./player {
+  fall_to_the_report, open_on_the_nest, open_title, raise_a_storm, report_within, scores,
+}
 
 with test_tabs
 
 const old_scores = `{"best":{"pippin":{"stars":3,"loads":54}}}`
 
 fn chosen(tab: BrowserTab) -> List<Text> { tab.texts(css(".goals [aria-pressed=true]")) }
-
-fn fall(tab: BrowserTab) {
-  tab.set_frame_rate(4)
-  tab.press("space")
-  expect becomes_true(30s, () => tab.is_visible("Down on circuit 1"))
-}
 
 test "the page opens on the nest, even if the eyrie was chosen last time" {
   tab = open_title()
@@ -51,7 +47,7 @@ test "the report names the choice, and each way on from it keeps that" {
   set_time_limit(120s)
   button = each("Fly again", "Next island", "Watch a perfect flight")
   tab = open_on_the_nest(goal: :eyrie)
-  fall(tab)
+  fall_to_the_report(tab)
   expect tab.is_visible("Pippin Isle, for the eyrie") and tab.is_visible("Up to the eyrie")
   tab.click(button)
   expect tab.texts(css(".goal")) == ["For the eyrie"]
@@ -71,12 +67,12 @@ test "scores from before the eyrie are the nest's, and no flight for the eyrie c
   wait(95s)
   expect becomes_true(3s, () => tab.is_visible("She's short of the eyrie."))
   tab.key_up("space")
-  expect becomes_true(15s, () => tab.is_visible("Short of the eyrie"))
+  expect report_within(15s, tab) == "Short of the eyrie"
   expect tab.texts(css(".total")) == ["10 of 54 loads harvested"] and tab.count(css(".earned")) == 0
 
   tab.click("Watch a perfect flight")
   wait(96s)
-  expect becomes_true(15s, () => tab.is_visible("Home by dusk"))
+  expect report_within(15s, tab) == "Home by dusk"
   expect tab.is_visible("Pippin Isle, for the eyrie, as recorded")
   expect tab.texts(css(".total")) == ["54 of 54 loads harvested"] and tab.count(css(".earned")) == 3
 
@@ -89,7 +85,7 @@ test "scores from before the eyrie are the nest's, and no flight for the eyrie c
 test "two tabs that fly one island at once, each for its own goal, save their scores apart" {
   set_time_limit(120s)
   tabs = [open_on_the_nest(), open_on_the_nest(goal: :eyrie)]
-  player.raise_a_storm(tabs[0])
+  raise_a_storm(tabs[0])
   tabs[1].press("space")
   for tab in tabs { tab.set_frame_rate(4) }
   expect becomes_true(30s, () => tabs.all(tab => tab.is_visible("Down on circuit 1")))

@@ -1,8 +1,8 @@
 // Going back a circuit, from the pause dialog, the report and the B key.
 import test_tabs { BrowserTab, becomes_true, css, wait }
 import ./player {
-  fly, is_waiting_for, open_on_the_nest, open_title, scores, strength, take_off_gliding,
-  watch_the_recording, way_home,
+  fly, is_waiting_for, open_on_the_nest, open_title, raise_a_storm, report_within, scores, strength,
+  take_off_gliding, watch_the_recording, way_home,
 }
 import ./rules/helpers { beats_short_of_the_eyrie }
 
@@ -20,8 +20,7 @@ fn fields(tab: BrowserTab) -> List<Text> { tab.texts(css(".fields li > span")) }
 
 // The headline, the loads and the stars.
 fn outcome(tab: BrowserTab) -> (Text, Text, Int) {
-  expect becomes_true(120s, () => tab.count(css(".report")) == 1)
-  (tab.texts(css("h1"))[0], tab.texts(css(".total strong"))[0], tab.count(css(".earned")))
+  (report_within(120s, tab), tab.texts(css(".total strong"))[0], tab.count(css(".earned")))
 }
 
 fn expect_the_day_of_a_held_key(tab: BrowserTab) {
@@ -194,7 +193,7 @@ test "going back in a recording hands her over, and only a day flown from dawn i
   for _ in 0..2 { tab.press("b") }
   expect is_waiting_for(tab, 1)
   tab.set_frame_rate(10)
-  player.raise_a_storm(tab)
+  raise_a_storm(tab)
   tab.set_frame_rate(4)
   expect outcome(tab) == ("Down on circuit 1", "20 of 54", 0)
   expect tab.is_visible("Pippin Isle, for the nest")

@@ -1,13 +1,16 @@
 // Keys that are still down from before, and go on repeating.
 import test_tabs { BrowserTab, becomes_true, css, wait }
-import ./player { is_waiting_for, keep_holding, open_on_the_nest, open_title, screens, strength }
+import ./player {
+  fall_to_the_report, is_waiting_for, keep_holding, open_on_the_nest, open_title, report_within,
+  screens, shows_report, strength,
+}
 
 with test_tabs
 
 fn hold_until_the_report(tab: BrowserTab, key: Str) {
   tab.set_frame_rate(4)
   for _ in 0..120 {
-    if tab.count(css(".report")) == 1 { return }
+    if shows_report(tab) { return }
     keep_holding(tab, key, 1s)
   }
 
@@ -93,7 +96,7 @@ test "a finger scrolls the report, and so does a key pressed there, but only on 
 
   tab.click("Fly again")
   tab.tap(css("canvas"))
-  expect becomes_true(30s, () => tab.count(css(".report")) == 1)
+  expect report_within(30s, tab) == "Down on circuit 1"
   keep_holding(tab, "down", 2s)
   expect headline_y(tab) == top
 }
@@ -141,11 +144,7 @@ test "however she comes to be on the nest at dawn, only a fresh press sets her g
   (start, steps) = each(ways_to_the_nest)
   tab = if start == "title" { open_title() } else { open_on_the_nest() }
   tab.set_frame_rate(4)
-  if start == "report" {
-    tab.press("space")
-    expect becomes_true(30s, () => tab.count(css(".report")) == 1)
-  }
-
+  if start == "report" { fall_to_the_report(tab) }
   for key in ["space", "up"] { tab.key_down(key) }
   match start {
     "nest" => tab.press("r")

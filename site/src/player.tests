@@ -96,10 +96,23 @@ pub fn fly(tab: BrowserTab, from: Int, to: Int, presses: [Int] = []) {
   }
 }
 
-// She has to come down before the report offers the recording.
-pub fn watch_the_recording(tab: BrowserTab) {
+pub fn shows_report(tab: BrowserTab) -> Bool { tab.count(css(".report")) == 1 }
+
+// Waits up to this long for the report, and returns its headline.
+pub fn report_within(time: Duration, tab: BrowserTab) -> Text {
+  expect becomes_true(time, () => shows_report(tab))
+  tab.texts(css(".report h1"))[0]
+}
+
+// She takes off, and is left to glide to the ground.
+pub fn fall_to_the_report(tab: BrowserTab) {
   tab.set_frame_rate(4)
   tab.press("space")
-  expect becomes_true(30s, () => tab.is_visible("Watch a perfect flight"))
+  expect report_within(30s, tab) == "Down on circuit 1"
+}
+
+// She has to come down before the report offers the recording.
+pub fn watch_the_recording(tab: BrowserTab) {
+  fall_to_the_report(tab)
   tab.click("Watch a perfect flight")
 }

@@ -1,6 +1,7 @@
 import test_tabs { BrowserTab, TestColor, becomes_true, css, open_blank_tab, role, wait }
 import ./player {
-  enlarge, hold, is_violet, open_on_the_nest, raise_a_storm, screens, strength, watch_the_recording,
+  enlarge, hold, is_violet, open_on_the_nest, raise_a_storm, report_within, screens, strength,
+  watch_the_recording,
 }
 import ./rules/eyrie { Goal }
 import ./rules/helpers { flown }
@@ -15,7 +16,7 @@ fn fall_after_one_storm() -> BrowserTab {
   raise_a_storm(tab)
   tab.set_frame_rate(4)
   expect becomes_true(20s, () => tab.is_visible("She's down."))
-  expect becomes_true(10s, () => tab.is_visible("Down on circuit 1"))
+  expect report_within(10s, tab) == "Down on circuit 1"
   tab
 }
 
@@ -85,7 +86,7 @@ test "a perfect flight can be watched to its harvest, and pressing keys doesn't 
     expect tab.texts(css(".circuit")) == ["Circuit {circuit} of 4"]
   }
 
-  expect becomes_true(15s, () => tab.is_visible("Home by dusk"))
+  expect report_within(15s, tab) == "Home by dusk"
   expect tab.texts(css(".total")) == ["54 of 54 loads harvested"] and tab.count(css(".earned")) == 3
   tab.key_up("space")
 
@@ -113,7 +114,7 @@ test "Fly it yourself leaves the recording behind, and a worse flight lowers no 
   tab.click("Fly it yourself")
   expect tab.count(css(".due")) == 0
   tab.press("space")
-  expect becomes_true(30s, () => tab.is_visible("Down on circuit 1"))
+  expect report_within(30s, tab) == "Down on circuit 1"
   expect tab.texts(css(".total")) == ["10 of 54 loads harvested"]
   tab.reload()
   expect tab.texts(css("nav small")) == ["20 loads"]
@@ -154,7 +155,7 @@ test "a player who follows the hints gets home, and the stars are there on the n
     is_holding = should_hold
   }
 
-  expect becomes_true(15s, () => tab.is_visible("Home by dusk"))
+  expect report_within(15s, tab) == "Home by dusk"
   stars = tab.count(css(".earned"))
   (loads, _) = tab.texts(css(".total"))[0].cut(' ')
   expect stars >= 2 and tab.texts(css(".report .primary")) == ["Next island"]
@@ -175,7 +176,7 @@ test "rain on the hay is foretold, and spoils no more stacks than there are" {
   expect tab.texts(css(".fields li:nth-child(3) span")) == ["Keep dry", "12 due"]
   tab.set_frame_rate(4)
   expect becomes_true(30s, () => tab.is_visible("10 spoiled"))
-  expect becomes_true(10s, () => tab.is_visible("Down on circuit 1"))
+  expect report_within(10s, tab) == "Down on circuit 1"
   expect tab.texts(css("tbody tr:nth-child(3) td")) == ["Great Mead", "12", "0 of 10"]
   expect tab.texts(css(".total")) == ["10 of 64 loads harvested"]
   expect tab.is_visible("0 fell on orchards, 12 on hay and 2 elsewhere.")
@@ -223,7 +224,7 @@ test "with less motion asked for, a flight has no lightning, but it's flown and 
   tab.set_reduced_motion(true)
   tab.click("Fly on")
   wait(66s)
-  expect becomes_true(15s, () => tab.is_visible("Home by dusk"))
+  expect report_within(15s, tab) == "Home by dusk"
   expect tab.texts(css(".total")) == ["54 of 54 loads harvested"]
 }
 
@@ -235,7 +236,7 @@ test "the same presses give the same weather and score on another screen, and wi
   tab.set_reduced_motion(is_reduced)
   raise_a_storm(tab)
   tab.set_frame_rate(4)
-  expect becomes_true(30s, () => tab.is_visible("Down on circuit 1"))
+  expect report_within(30s, tab) == "Down on circuit 1"
   expect tab.texts(css(".total")) == ["20 of 54 loads harvested"]
   expect tab.is_visible("10 fell on orchards, 0 on hay and 0 elsewhere.")
 }
@@ -256,7 +257,7 @@ test "the eyrie's map shows the approach, and the strong updrafts where they wer
   tab = open_on_the_nest(goal: :eyrie)
   watch_the_recording(tab)
   wait(96s)
-  expect becomes_true(15s, () => tab.is_visible("Home by dusk"))
+  expect report_within(15s, tab) == "Home by dusk"
   expect tab.is_visible("2 strong updrafts at dusk.")
   enlarge(tab)
   expect [68700, 69200, 2800, 3300].filter(place => is_approach_on_map(tab, place)) == [69200, 2800]
@@ -276,7 +277,7 @@ test "the report doesn't say that a feeble beat lifted her, and the nest's map h
   tab = open_on_the_nest(goal: goal)
   hold(tab, 1800ms)
   tab.set_frame_rate(4)
-  expect becomes_true(40s, () => tab.is_visible("Down on circuit 1"))
+  expect report_within(40s, tab) == "Down on circuit 1"
   expect tab.texts(css(".key li"))[1] == dry_beats
   enlarge(tab)
   expect is_approach_on_map(tab, 71000) == (goal == :eyrie)
@@ -314,12 +315,13 @@ test "on any screen, the report's headline and loads are in sight along with its
   tab.click("For the eyrie")
   tab.click(css("nav button", showing: level.title))
   watch_the_recording(tab)
-  expect becomes_true(120s, () => tab.is_visible("Home by dusk"))
+  expect report_within(120s, tab) == "Home by dusk"
   expect tab.is_visible("Back a circuit") and crowded_screens(tab) == []
 
   tab.resize(640, 400)
   tab.click("Back a circuit")
   tab.press("space")
-  expect becomes_true(60s, () => tab.is_visible("{level.title}, for the eyrie, partly as recorded"))
+  _ = report_within(60s, tab)
+  expect tab.is_visible("{level.title}, for the eyrie, partly as recorded")
   expect crowded_screens(tab) == []
 }

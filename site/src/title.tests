@@ -1,5 +1,5 @@
-import test_tabs { BrowserTab, TestColor, becomes_true, css, wait }
-import ./player { hold, open_on_the_nest, open_title, strength }
+import test_tabs { BrowserTab, TestColor, css, wait }
+import ./player { fall_to_the_report, hold, open_on_the_nest, open_title, strength }
 
 with test_tabs
 
@@ -120,8 +120,7 @@ test "however the title is reached with less motion asked for, it's still from i
     }
     :from_map => {
       tab.click(css("nav button", showing: "Dry Teeth"))
-      tab.press("space")
-      expect becomes_true(30s, () => tab.is_visible("Down on circuit 1"))
+      fall_to_the_report(tab)
       wait(2s)
       tab.click("Islands")
     }

@@ -1,5 +1,5 @@
-import test_tabs { BrowserTab, TestColor, becomes_true, css, wait }
-import ../player { enlarge, is_violet, open_on_the_nest, watch_the_recording }
+import test_tabs { BrowserTab, TestColor, css, wait }
+import ../player { enlarge, is_violet, open_on_the_nest, report_within, watch_the_recording }
 import ./framing { Framing }
 
 with test_tabs
@@ -86,7 +86,7 @@ test "going back takes her off the eyrie, and keeps her way home outlined until 
   tab = open_on_the_nest(goal: :eyrie)
   watch_the_recording(tab)
   wait(96s)
-  expect becomes_true(15s, () => tab.is_visible("Home by dusk"))
+  expect report_within(15s, tab) == "Home by dusk"
   tab.press("b")
   enlarge(tab)
   expect is_she_at(tab, 4248.0) and not is_she_at(tab, 7600.0)
