@@ -111,6 +111,16 @@ pub fn fall_to_the_report(tab: BrowserTab) {
   expect report_within(30s, tab) == "Down on circuit 1"
 }
 
+// She raises one storm of 10 with her second to fifth beats, and is then left to come down.
+pub fn fall_after_one_storm() -> BrowserTab {
+  tab = open_on_the_nest()
+  raise_a_storm(tab)
+  tab.set_frame_rate(4)
+  expect becomes_true(20s, () => tab.is_visible("She's down."))
+  expect report_within(10s, tab) == "Down on circuit 1"
+  tab
+}
+
 // She has to come down before the report offers the recording.
 pub fn watch_the_recording(tab: BrowserTab) {
   fall_to_the_report(tab)

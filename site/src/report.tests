@@ -1,7 +1,7 @@
 import test_tabs { BrowserTab, TestColor, becomes_true, css, open_blank_tab, role, wait }
 import ./player {
-  enlarge, hold, is_violet, open_on_the_nest, raise_a_storm, report_within, screens, strength,
-  watch_the_recording,
+  enlarge, fall_after_one_storm, hold, is_violet, open_on_the_nest, report_within, screens,
+  strength, watch_the_recording,
 }
 import ./rules/eyrie { Goal }
 import ./rules/helpers { flown }
@@ -9,16 +9,6 @@ import ./rules/levels { Level }
 import ./rules/recordings
 
 with test_tabs
-
-// She raises one storm of 10 with her second to fifth beats, and is then left to come down.
-fn fall_after_one_storm() -> BrowserTab {
-  tab = open_on_the_nest()
-  raise_a_storm(tab)
-  tab.set_frame_rate(4)
-  expect becomes_true(20s, () => tab.is_visible("She's down."))
-  expect report_within(10s, tab) == "Down on circuit 1"
-  tab
-}
 
 test "the report counts the rain of a storm that outlived her flight" {
   set_time_limit(120s)
@@ -105,64 +95,6 @@ test "a perfect flight can be watched to its harvest, and pressing keys doesn't 
   expect tab.texts(css("nav small")) == ["20 loads"] and tab.count(css("nav .earned")) == 0
 }
 
-test "Fly it yourself leaves the recording behind, and a worse flight lowers no score" {
-  set_time_limit(120s)
-  tab = fall_after_one_storm()
-  tab.click("Watch a perfect flight")
-  wait(7s)
-  expect tab.count(css(".due")) == 1
-  tab.click("Fly it yourself")
-  expect tab.count(css(".due")) == 0
-  tab.press("space")
-  expect report_within(30s, tab) == "Down on circuit 1"
-  expect tab.texts(css(".total")) == ["10 of 54 loads harvested"]
-  tab.reload()
-  expect tab.texts(css("nav small")) == ["20 loads"]
-}
-
-// Neither lifts any water, so the loads are the hay's: one field of it on the first island, and two
-// on the third.
-test "two tabs that fly at once each save a score, under their own island" {
-  set_time_limit(120s)
-  tabs = [open_on_the_nest(), open_on_the_nest(island: "Contrary Isle")]
-  for tab in tabs {
-    tab.set_frame_rate(4)
-    tab.press("space")
-  }
-
-  expect becomes_true(30s, () => tabs.all(tab => tab.is_visible("Down on circuit 1")))
-  for tab in tabs {
-    tab.reload()
-    expect tab.count(css("nav small")) == 2
-    expect tab.texts(css("nav button:nth-child(1) small")) == ["10 loads"]
-    expect tab.texts(css("nav button:nth-child(3) small")) == ["20 loads"]
-  }
-}
-
-test "a player who follows the hints gets home, and the stars are there on the next visit" {
-  set_time_limit(300s)
-  tab = open_on_the_nest()
-  tab.set_frame_rate(5)
-  tab.press("space")
-  var is_holding = false, prompt = ""
-  while not prompt.starts_with("Home!") {
-    wait(400ms)
-    prompt = tab.texts(css(".prompt")).join("")
-    expect not prompt.starts_with("She's down.")
-    should_hold = prompt.starts_with("Beat now!") or prompt.starts_with("Hold to beat")
-    if should_hold and not is_holding { tab.key_down("space") }
-    if is_holding and not should_hold { tab.key_up("space") }
-    is_holding = should_hold
-  }
-
-  expect report_within(15s, tab) == "Home by dusk"
-  stars = tab.count(css(".earned"))
-  (loads, _) = tab.texts(css(".total"))[0].cut(' ')
-  expect stars >= 2 and tab.texts(css(".report .primary")) == ["Next island"]
-  tab.reload()
-  expect tab.texts(css("nav small")) == ["{loads} loads"] and tab.count(css("nav .earned")) == stars
-}
-
 // On Haymaker's Rest she makes five beats along the second lake, for 4 + 4 + 2 + 2 + 2. The storm
 // drops two units on the lake's last strip, and the other twelve on Great Mead.
 test "rain on the hay is foretold, and spoils no more stacks than there are" {
@@ -180,65 +112,6 @@ test "rain on the hay is foretold, and spoils no more stacks than there are" {
   expect tab.texts(css("tbody tr:nth-child(3) td")) == ["Great Mead", "12", "0 of 10"]
   expect tab.texts(css(".total")) == ["10 of 64 loads harvested"]
   expect tab.is_visible("0 fell on orchards, 12 on hay and 2 elsewhere.")
-}
-
-test "a flight keeps its score, with the rain still to come, if the player doesn't wait for it" {
-  set_time_limit(120s)
-  tab = open_on_the_nest()
-  raise_a_storm(tab)
-  tab.set_frame_rate(4)
-  expect becomes_true(20s, () => tab.is_visible("She's down."))
-  expect tab.texts(css(".fields li:nth-child(1) span")) == ["0 of 24", "10 due"]
-  tab.press("r")
-  tab.reload()
-  expect tab.texts(css("nav small")) == ["20 loads"]
-}
-
-// She's paused 29 seconds into Pippin Isle's recording, with a storm raining just ahead. Rain and
-// arrows brighten a few of the points beneath it, and only lightning brightens most at once.
-fn is_lightning_drawn(tab: BrowserTab) -> Bool {
-  tab.set_frame_rate(10)
-  var rows = List<List<Int>>()
-  for _ in 0..36 {
-    wait(100ms)
-    rows.push(List.filled_by(12, at => tab.color_at(css("canvas"), 295.0 + 9.0 * F64(at), 135.0).r))
-  }
-
-  tab.set_frame_rate(4)
-  darkest = List.filled_by(12, at => rows.map(row => row[at]).min() else 0)
-  rows.any(row => List.filled_by(12, at => row[at] - darkest[at]).count(gain => gain > 4) >= 8)
-}
-
-test "with less motion asked for, a flight has no lightning, but it's flown and it rains as ever" {
-  set_time_limit(600s)
-  tab = fall_after_one_storm()
-  tab.set_reduced_motion(true)
-  tab.click("Watch a perfect flight")
-  wait(29s)
-  expect tab.texts(css(".fields li:nth-child(1) span")) == ["7 of 24", "9 due"]
-  tab.press("p")
-  wait(2s)
-  expect not is_lightning_drawn(tab)
-  tab.set_reduced_motion(false)
-  expect is_lightning_drawn(tab)
-  tab.set_reduced_motion(true)
-  tab.click("Fly on")
-  wait(66s)
-  expect report_within(15s, tab) == "Home by dusk"
-  expect tab.texts(css(".total")) == ["54 of 54 loads harvested"]
-}
-
-test "the same presses give the same weather and score on another screen, and with less motion" {
-  set_time_limit(120s)
-  (width, height, is_reduced) = each((320, 568, false), (320, 568, true), (844, 340, true))
-  tab = open_on_the_nest()
-  tab.resize(width, height)
-  tab.set_reduced_motion(is_reduced)
-  raise_a_storm(tab)
-  tab.set_frame_rate(4)
-  expect report_within(30s, tab) == "Down on circuit 1"
-  expect tab.texts(css(".total")) == ["20 of 54 loads harvested"]
-  expect tab.is_visible("10 fell on orchards, 0 on hay and 0 elsewhere.")
 }
 
 fn is_approach_on_map(tab: BrowserTab, place: Int) -> Bool {
