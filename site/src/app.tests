@@ -1,5 +1,5 @@
 import test_tabs { BrowserTab, css, wait }
-import ./player { enlarge, hold, open_on_the_nest, open_title, strength }
+import ./player { enlarge, hold, is_waiting_for, open_on_the_nest, open_title, strength }
 
 with test_tabs
 
@@ -58,6 +58,13 @@ test "a tap between two frames is one beat, and the mouse beats for as long as i
   expect strength(tab) == 6
   wait(1500ms)
   expect strength(tab) == 8
+}
+
+test "the right mouse button doesn't set her going" {
+  tab = open_on_the_nest()
+  tab.right_click(css("canvas"))
+  wait(1s)
+  expect is_waiting_for(tab, 1)
 }
 
 test "a key's repeats aren't taken for taps, so she stops when it's let go" {

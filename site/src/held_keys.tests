@@ -166,3 +166,14 @@ test "however she comes to be on the nest at dawn, only a fresh press sets her g
   keep_holding(tab, "up", 2s)
   expect strength(tab) == 6
 }
+
+test "in flight, a key that was held through a pause beats again at its next repeat" {
+  tab = open_on_the_nest()
+  tab.key_down("space")
+  wait(2s)
+  expect strength(tab) == 6
+  tab.press("p")
+  tab.click("Fly on")
+  keep_holding(tab, "space", 1s)
+  expect strength(tab) == 4
+}

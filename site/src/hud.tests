@@ -1,6 +1,6 @@
 import test_tabs { BoundingBox, BrowserTab, becomes_true, css, wait }
 import ./player {
-  fly, hold, open_on_the_nest, raise_a_storm, screens, strength, take_off_gliding,
+  fly, hold, open_on_the_nest, open_title, raise_a_storm, screens, strength, take_off_gliding,
   watch_the_recording, way_home,
 }
 import ./rules/bird
@@ -60,6 +60,15 @@ test "muting is remembered, and M turns the sound back on" {
   expect tab.attribute("Mute", "aria-pressed") == "true"
   tab.press("m")
   expect tab.attribute("Mute", "aria-pressed") == "false"
+}
+
+test "M mutes on the title too, and the island that's then chosen gives its advice" {
+  tab = open_title()
+  tab.press("m")
+  tab.click(css("nav button", showing: "Pippin Isle"))
+  expect tab.attribute("Mute", "aria-pressed") == "true"
+  expect tab.texts(css(".prompt span"))
+    == ["Glide down into the mist on a lake, then beat hard. The wind does the rest."]
 }
 
 test "as a storm of 10 rains, what's due goes down by as much as what has landed goes up" {
@@ -241,6 +250,23 @@ test "the way home comes with a cloud of 8, and goes with a beat too many, a fal
 
   wait(500ms)
   expect way_home(tab) == ["None yet"]
+}
+
+test "thin air outranks her being spent, which outranks her having no way home" {
+  set_time_limit(300s)
+  tab = open_on_the_nest(goal: :eyrie)
+  tab.key_down("space")
+  fly(tab, 0, 515)
+  var hints = Map<Int, Text>()
+  for tick in 520..=725 by 5 {
+    fly(tab, tick - 5, tick)
+    expect way_home(tab) == ["None yet"]
+    hints[tick] = tab.texts(css(".prompt")).join("").cut('.').0
+    if tick == 630 { expect strength(tab) == 0 }
+  }
+
+  expect [550, 555, 620, 625, 630].map(tick => hints.get(tick))
+    == ["She's spent", "No way home yet", "She's spent", "No way home yet", "Thin air"]
 }
 
 // Whatever is cut off, off the screen, over her or over another part of the page.

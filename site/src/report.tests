@@ -1,7 +1,7 @@
 import test_tabs { BrowserTab, TestColor, becomes_true, css, open_blank_tab, role, wait }
 import ./player {
-  enlarge, fall_after_one_storm, hold, is_violet, open_on_the_nest, report_within, screens,
-  strength, watch_the_recording,
+  enlarge, fall_after_one_storm, fly, hold, is_violet, is_waiting_for, open_on_the_nest,
+  report_within, screens, strength, watch_the_recording,
 }
 import ./rules/eyrie { Goal }
 import ./rules/helpers { flown }
@@ -23,6 +23,39 @@ test "the report counts the rain of a storm that outlived her flight" {
     "10 fell on orchards, 0 on hay and 0 elsewhere.",
   ]
   expect tab.count(css(".earned")) == 0 and tab.is_visible("44 loads or more")
+}
+
+// She makes these beats, and is then left to come down.
+fn down_after(presses: [Int]) -> BrowserTab {
+  tab = open_on_the_nest()
+  fly(tab, 0, 165, presses: presses)
+  expect becomes_true(20s, () => tab.is_visible("She's down."))
+  tab
+}
+
+test "a cloud that's too small to rain stays in the sky, and the evening says nothing of storms" {
+  set_time_limit(120s)
+  tab = down_after([0, 105, 120, 135])
+  expect tab.texts(css(".prompt")) == ["She's down."]
+  expect report_within(10s, tab) == "Down on circuit 1"
+  expect tab.texts(css(".total")) == ["10 of 54 loads harvested"]
+  expect tab.is_visible("3 beats lifted 8 units of water.")
+  expect tab.is_visible(
+    "0 fell on orchards, 0 on hay and 0 elsewhere. Another 8 stayed in the sky."
+  )
+}
+
+// Its rain is all due on Pippin Vale, so it has gone when nothing more is due.
+test "with one more beat it's a storm, and the evening says so until that has gone" {
+  set_time_limit(120s)
+  tab = down_after([0, 105, 120, 135, 150])
+  expect tab.texts(css(".due")) == ["10 due"]
+  while tab.count(css(".due")) > 0 {
+    expect tab.texts(css(".prompt")) == ["She's down. The last storms rain themselves out."]
+    wait(100ms)
+  }
+
+  expect tab.texts(css(".prompt")) == ["She's down."]
 }
 
 // The map is 864 by 800 pixels here, and the ring's radius is 192.3. The nest, at place 3,000, is
@@ -63,6 +96,18 @@ test "a late press of Space doesn't leave the report, and flying again starts a 
   expect tab.is_visible("Press Space or tap to take off") and tab.count(css(".due")) == 0
   expect tab.texts(css(".fields .state")) == ["0 of 24", "0 of 20", "Keep dry"]
   expect strength(tab) == 10 and tab.count(css(".plumes .lit")) == 3
+}
+
+test "R in a recording hands her back to the player, on the nest at dawn" {
+  set_time_limit(120s)
+  tab = open_on_the_nest()
+  watch_the_recording(tab)
+  wait(1s)
+  expect tab.texts(css(".prompt")) == ["This is a recording of a perfect flight."]
+  expect tab.is_visible("Fly it yourself")
+  tab.press("r")
+  wait(1s)
+  expect is_waiting_for(tab, 1) and not tab.is_visible("Fly it yourself")
 }
 
 // The recording is the same flight that the rules' tests show to be perfect.

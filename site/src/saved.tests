@@ -1,6 +1,8 @@
 // The scores that are kept between visits.
 import test_tabs { becomes_true, css, wait }
-import ./player { fall_after_one_storm, open_on_the_nest, raise_a_storm, report_within }
+import ./player {
+  fall_after_one_storm, hold, open_on_the_nest, open_title, raise_a_storm, report_within, scores,
+}
 
 with test_tabs
 
@@ -72,4 +74,24 @@ test "a flight keeps its score, with the rain still to come, if the player doesn
   tab.press("r")
   tab.reload()
   expect tab.texts(css("nav small")) == ["20 loads"]
+}
+
+test "on the last island, a new best of stars keeps the old loads, and an unknown island's score" {
+  set_time_limit(300s)
+  atlantis = `"atlantis":{"stars":2,"loads":7}`
+  tab = open_title()
+  tab.store(:local, "scores", `{"best":{` + atlantis + `,"dry_teeth":{"stars":0,"loads":45}}}`)
+  tab.reload()
+  tab.set_frame_rate(4)
+  tab.click(css("nav button", showing: "Dry Teeth"))
+  hold(tab, 96s)
+  expect report_within(15s, tab) == "Home by dusk"
+  expect tab.texts(css(".total")) == ["30 of 70 loads harvested"]
+  expect not tab.is_visible("Next island") and tab.texts(css(".report .primary")) == ["Fly again"]
+
+  tab.click("Islands")
+  expect scores(tab, "For the nest") == (1, ["45 loads"])
+  expect tab.texts(css("nav button:has(.earned) strong")) == ["Dry Teeth"]
+  expect tab.stored(:local, "scores")
+    == `{"best":{` + atlantis + `,"dry_teeth":{"stars":1,"loads":45}}}`
 }

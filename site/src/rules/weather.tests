@@ -86,3 +86,15 @@ test "a light cloud that catches up with a heavy one merges where they balance, 
   expect after(4, weather).clouds.map(cloud => cloud.place).sorted() == [16359, 20040]
   expect after(5, weather).clouds.map(cloud => (cloud.water, cloud.place)) == [(16, 19130)]
 }
+
+test "clouds that drift together are as old as the older was, so its updraft isn't lost" {
+  (heavy_age, light_age) = each((0, 200), (200, 0))
+  heavy = Cloud { id: 0, place: 20000, water: 6, age: heavy_age }
+  light = Cloud { id: 1, place: 16950, water: 2, age: light_age }
+  dawn = Weather.at_dawn(sample_island(wind: 36))
+  weather = Weather { ..dawn, clouds: each([heavy, light], [light, heavy]), total: dawn.total + 8 }
+  expect after(4, weather).clouds.map(cloud => cloud.place).sorted() == [17090, 20132]
+  merged = after(5, weather)
+  expect merged.clouds.map(cloud => (cloud.water, cloud.place, cloud.age)) == [(8, 19405, 205)]
+  expect merged.has_strong_updraft_at(19405)
+}
