@@ -20,13 +20,14 @@ pub type Status = flying | home | short | grounded
 // A downstroke, and the water that it lifted. A feeble one gave her no lift.
 pub data Beat { tick: Int, place: Place, height: Int, water: Int, is_feeble: Bool }
 
-// This counts from 0. A beat that's right over the nest belongs to the circuit that ends there.
-pub fn Beat.circuit(self) -> Int {
-  claim if @tick > 0 {
-    result * ring.length < @tick * bird.speed <= (result + 1) * ring.length
+// The circuit that this tick belongs to. Ticks and circuits are both counted from 1, and a tick
+// that ends over the nest belongs to the circuit that it ends.
+pub fn circuit_of(tick: Int) -> Int {
+  claim if tick > 0 {
+    (result - 1) * ring.length < tick * bird.speed <= result * ring.length
   }
 
-  (@tick - 1) / circuit_ticks
+  tick.ceil_div(circuit_ticks)
 }
 
 pub type Flight {
@@ -217,7 +218,7 @@ pub fn Flight.fed_cloud(self) -> Cloud? {
   if @ticks - beat.tick <= ticks_per_second { @weather.clouds.last() } else { none }
 }
 
-// Which circuit she's on, or came down on, counting from 1.
+// The circuit of the latest tick that she flew, or the first if she has flown none.
 pub fn Flight.circuit(self) -> Int {
   claim 1 <= result <= 4 and @distance <= result * ring.length
   claim result == 1 or @distance > (result - 1) * ring.length

@@ -13,7 +13,7 @@ test "a careful flight is back at the nest after four circuits of 24 seconds" {
   var flight = Flight(sample_island())
   while flight.status == :flying { flight.advance(keeps_clear(flight)) }
   expect flight.status == :home and flight.ticks == 96 * 30 and flight.place == 2000
-  expect Set.of(flight.beats.map(beat => beat.circuit())) == Set.of([0, 1, 2, 3])
+  expect Set.of(flight.beats.map(beat => circuit_of(beat.tick))) == Set.of([1, 2, 3, 4])
 }
 
 test "a storm that she has raised still rains after she's grounded" {

@@ -36,13 +36,13 @@ pub fn draw_record(pen: Pen, camera: Camera, today: Flight) {
   }
 
   if today.goal == :eyrie { draw_way_home(pen, camera, today) }
-  for circuit in 0..flight.circuits { draw_track(pen, camera, today, circuit) }
+  for circuit in 1..=flight.circuits { draw_track(pen, camera, today, circuit) }
   for beat in today.beats { draw_beat(pen, camera, beat) }
   for strip, units in today.weather.landed { draw_rain(pen, camera, strip, units) }
   draw_rim_label(pen, camera, "Start →", F64(today.island.nest))
 }
 
-fn track_radius(circuit: Int) -> F64 { first_track + track_gap * F64(circuit) }
+fn track_radius(circuit: Int) -> F64 { first_track + track_gap * F64(circuit - 1) }
 
 fn arc(camera: Camera, from: F64, length: F64, radius: F64) -> List<Point> {
   List.filled_by(97, step => {
@@ -64,7 +64,7 @@ fn draw_sector(pen: Pen, camera: Camera, patch: Patch) {
 
 // A closed outline around part of the last circuit's track.
 fn on_last_track(camera: Camera, from: F64, length: F64, half_width: F64) -> List<Point> {
-  radius = track_radius(flight.circuits - 1)
+  radius = track_radius(flight.circuits)
   inner = arc(camera, from, length, radius - half_width)
   inner + arc(camera, from, length, radius + half_width).reversed() + [inner[0]]
 }
@@ -86,7 +86,7 @@ fn draw_way_home(pen: Pen, camera: Camera, today: Flight) {
 fn draw_track(pen: Pen, camera: Camera, today: Flight, circuit: Int) {
   (start, radius) = (F64(today.island.nest), track_radius(circuit))
   paint.line(pen, arc(camera, start, F64(ring.length), radius), "#4a3a281c", 1.0)
-  flown = today.distance - circuit * ring.length
+  flown = today.distance - (circuit - 1) * ring.length
   if flown <= 0 { return }
   paint.line(pen, arc(camera, start, F64(min(flown, ring.length)), radius), "#4a3a28aa", 1.2)
   if today.status == :grounded and flown <= ring.length {
@@ -99,7 +99,7 @@ fn draw_track(pen: Pen, camera: Camera, today: Flight, circuit: Int) {
 }
 
 fn draw_beat(pen: Pen, camera: Camera, beat: Beat) {
-  (place, radius) = (F64(beat.place), track_radius(beat.circuit()))
+  (place, radius) = (F64(beat.place), track_radius(flight.circuit_of(beat.tick)))
   if beat.water == 0 {
     ends = [-0.026, 0.026].map(side => camera.project(space.on_ring(place, radius: radius + side)))
     paint.line(pen, ends, effort, 0.016 * camera.shot.zoom)
