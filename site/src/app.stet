@@ -46,7 +46,7 @@ fn key_down(event: KeyEvent) {
   if game.phase == :harvest { keep_report_still(event) }
   if claim_beat_key(event) {
     // A key that's still down from before she came to the nest mustn't set her going.
-    if not (event.repeat and game.is_on_the_nest) { game.press(event.key) }
+    if not (event.repeat and game.is_waiting) { game.press(event.key) }
   } else if not event.repeat and @listener.press(event, commands) is some(shortcut) {
     match shortcut {
       :pause => game.pause()
@@ -67,7 +67,7 @@ task pause_on_leaving {
     await Window.wait_for(["blur", "visibilitychange"])
 
     // A key that's let go in another window is never reported, so pausing lets go of them all.
-    if game.phase == :flying { game.pause() }
+    if game.phase == :day and not game.is_waiting { game.pause() }
   }
 }
 
@@ -81,7 +81,7 @@ view Page() {
     <Stage/>
     match game.phase {
       :title => <Title/>
-      :perched | :waiting | :flying | :evening => <Hud/>
+      :day | :evening => <Hud/>
       :harvest => <Report/>
     }
     if game.is_paused { <PauseDialog/> }

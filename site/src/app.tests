@@ -153,6 +153,13 @@ test "leaving the tab pauses her" {
   expect tab.is_visible("Paused")
 }
 
+test "leaving the tab while she's waiting doesn't pause her" {
+  tab = open_on_the_nest()
+  tab.hide()
+  tab.show()
+  expect is_waiting_for(tab, 1) and not tab.is_visible("Paused")
+}
+
 test "after the Pause button has been used, Space beats and doesn't press it again" {
   tab = open_on_the_nest()
   tab.click("Pause")

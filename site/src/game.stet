@@ -16,8 +16,8 @@ const shortest_evening_seconds = 2.5
 // The title's flight is joined at this tick, when there's already a storm to see.
 const title_tick = 745
 
-// She's `perched` on the nest at dawn, and `waiting` when she has gone back to a later circuit.
-pub type Phase = title | perched | waiting | flying | evening | harvest
+// The `day` lasts until she's down, and includes any time that she spends waiting.
+pub type Phase = title | day | evening | harvest
 
 // Who has flown the day. Going back in the island's recording hands the rest of it to the player.
 pub type Pilot = player | recording | recording_then_player
@@ -27,7 +27,10 @@ var log = title_flight(Level.pippin, :nest)
 pub var phase = Phase.title
 
 pub live today = @log.today
-pub live circuit = @log.circuit
+pub live circuit = @log.circuit()
+
+// She waits on the nest until she's set going, at dawn and after going back.
+pub live is_waiting = @log.is_waiting()
 
 // Each flight takes its goal from the one before, so the player's choice lasts until the next.
 pub live goal = @today.goal
@@ -39,10 +42,7 @@ pub var pilot = Pilot.recording
 // Whether the island's recorded flight is being played, in place of the player's own.
 pub live is_replay = @pilot == :recording
 
-// She stays there until she's set going.
-pub live is_on_the_nest = @phase is :perched | :waiting
-
-pub live is_under_way = @phase is :perched | :waiting | :flying | :evening
+pub live is_under_way = @phase is :day | :evening
 
 // This goes up as a flight begins or goes back, so that the picture knows to start afresh.
 pub var flight_number = 0
@@ -72,21 +72,19 @@ tested claim if @pilot == :player and @today.status != :flying {
     and (best.stars > 0 or @today.status != :home)
 }
 
-pub fn begin(chosen: Level) {
-  open(chosen, Logbook(chosen.island(), @goal), :perched, :player)
-}
+pub fn begin(chosen: Level) { open(chosen, Logbook(chosen.island(), @goal), :day, :player) }
 
 pub fn go_back() {
-  @log.go_back(@phase == :waiting)
+  @log.go_back()
   if @circuit == 1 {
     begin(@level)
   } else {
-    open(@level, @log, :waiting, if @pilot == :player { :player } else { :recording_then_player })
+    open(@level, @log, :day, if @pilot == :player { :player } else { :recording_then_player })
   }
 }
 
 pub fn watch() {
-  open(@level, Logbook(@level.island(), @goal), :flying, :recording)
+  open(@level, Logbook(@level.island(), @goal), :day, :recording)
 }
 
 pub fn show_title(flying_for: Goal) {
@@ -104,6 +102,7 @@ fn title_flight(shown: Level, flying_for: Goal) -> Logbook {
 
 fn open(chosen: Level, opened: Logbook, first_phase: Phase, flown_by: Pilot) {
   (@level, @log, @phase, @pilot) = (chosen, opened, first_phase, flown_by)
+  if @is_replay { @log.set_going() }  // A recording waits for no press.
   look_ahead()
   @is_paused = false
   @flight_number += 1
@@ -124,7 +123,7 @@ pub fn pause() {
 pub fn resume() { @is_paused = false }
 
 pub fn press(control: Str) {
-  if @is_on_the_nest { @phase = :flying }
+  if @is_waiting { @log.set_going() }
   if @held.has(control) { return }
   @held.add(control)
   @is_tap_waiting = true
@@ -138,7 +137,7 @@ fn release_all() {
 }
 
 pub fn pass_time(seconds: F64) {
-  if @is_paused { return }
+  if @is_paused or @is_waiting { return }
   match @phase {
     :title => {
       run_ticks(seconds)
@@ -146,12 +145,12 @@ pub fn pass_time(seconds: F64) {
         open(@level, Logbook(@level.island(), @goal), :title, :recording)
       }
     }
-    :flying => {
+    :day => {
       run_ticks(seconds)
       if @today.status != :flying { end_flight() }
     }
     :evening => pass_evening(seconds)
-    :perched | :waiting | :harvest => return
+    :harvest => return
   }
 }
 

@@ -73,12 +73,12 @@ fn wind_words(wind: Wind) -> Text {
 }
 
 view Prompt() {
-  if game.phase == :perched {
+  if game.is_waiting and game.circuit == 1 {
     <div class="prompt">
       <strong>"Press Space or tap to take off"</strong>
       <span>{levels.advice(game.level)}</span>
     </div>
-  } else if game.phase == :waiting {
+  } else if game.is_waiting {
     <p class="prompt again">
       <strong>"Press Space or tap to fly circuit {game.circuit} again"</strong>
       if game.pilot != :player { "Partly recorded, so no score is saved." }

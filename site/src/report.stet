@@ -60,7 +60,7 @@ fn headline() -> Text {
   match game.today.status {
     :home => "Home by dusk"
     :short => "Short of the eyrie"
-    else => "Down on circuit {game.today.circuit()}"
+    else => "Down on circuit {game.circuit}"
   }
 }
 

@@ -15,7 +15,7 @@ const longest_frame_ms = 250.0
 const finest_pixel_ratio = 2.0
 
 live framing: Framing = match game.phase {
-  :perched | :waiting | :flying => :chase
+  :day => :chase
   :title | :evening => :wide
   :harvest => :map
 }
@@ -48,7 +48,13 @@ fn run(canvas: HTMLCanvasElement) {
     wants_less_motion = Window.matches_media("(prefers-reduced-motion: reduce)")
     is_still = wants_less_motion and game.phase == :title
     if not is_still { play(elapsed) }
-    if flight_number != game.flight_number { scene.start_over(game.today, game.phase == :waiting) }
+    if flight_number != game.flight_number {
+      scene.start_over(game.today)
+
+      // The clouds that she has gone back to are at once as they were.
+      if game.is_waiting { scene.settle_clouds(game.today) }
+    }
+
     flight_number = game.flight_number
     (width, height) = fit(canvas, pen)
     if is_still {

@@ -29,9 +29,9 @@ fn score(today: Flight) -> (Int, Int) {
 
 test "going back from tick 1000 returns to the nest, and the day then goes as if she never had" {
   var log = held_until(1000)
-  log.go_back(false)
+  log.go_back()
   her = log.today.bird
-  expect (log.circuit, log.today.ticks, log.today.place) == (2, 720, log.today.island.nest)
+  expect (log.circuit(), log.today.ticks, log.today.place) == (2, 720, log.today.island.nest)
   expect (her.height, her.strength, her.plumes) == (8850, 30, 3)
   expect log.today.weather.clouds.map(cloud => (cloud.water, cloud.place))
     == [(8, 20626), (6, 51247)]
@@ -46,8 +46,8 @@ test "going back from tick 1000 returns to the nest, and the day then goes as if
 // The circuit that's about to be flown, and the ticks that are kept.
 fn back_from(tick: Int) -> (Int, Int) {
   var log = held_until(tick)
-  log.go_back(false)
-  (log.circuit, log.today.ticks)
+  log.go_back()
+  (log.circuit(), log.today.ticks)
 }
 
 test back_from {
@@ -64,7 +64,7 @@ test back_from {
 
 test "she finishes a beat that she was in the middle of" {
   var log = held_until(2500)
-  log.go_back(false)
+  log.go_back()
   expect (log.today.ticks, log.today.bird.height) == (2160, 9000) and log.today.bird.wing > 0
   for wing in log.today.bird.wing + 1..=15 {
     log.advance(false)
@@ -74,10 +74,10 @@ test "she finishes a beat that she was in the middle of" {
 
 test "while she waits, each time goes back one more circuit, as far as dawn" {
   var log = held_until(2500)
-  log.go_back(false)
+  log.go_back()
   for expected in [(3, 1440), (2, 720), (1, 0), (1, 0)] {
-    log.go_back(true)
-    expect (log.circuit, log.today.ticks) == expected
+    log.go_back()
+    expect (log.circuit(), log.today.ticks) == expected
   }
 
   expect log == on_pippin(:nest)
@@ -85,9 +85,11 @@ test "while she waits, each time goes back one more circuit, as far as dawn" {
 
 test "once she has been set going, she's on the circuit ahead, even before its first tick" {
   var log = held_until(2500)
-  log.go_back(false)
-  log.go_back(false)
-  expect (log.circuit, log.today.ticks) == (4, 2160)
+  log.go_back()
+  log.set_going()
+  expect log.circuit() == 4 and not log.is_waiting()
+  log.go_back()
+  expect (log.circuit(), log.today.ticks) == (4, 2160)
 }
 
 test "after a fall she goes back to the circuit that she fell on, however late the evening is" {
@@ -98,7 +100,7 @@ test "after a fall she goes back to the circuit that she fell on, however late t
   expect log.today.status == :grounded
 
   fly(edit log, _ => false, until: each(2121, 2160, 2161, 2880, 9999))
-  log.go_back(false)
+  log.go_back()
   expect (log.today.ticks, log.today.bird.height, log.today.bird.plumes) == (1440, 8560, 3)
   fly(edit log, _ => true)
   expect log.today == flown(Level.pippin.island(), _ => true)
@@ -121,9 +123,9 @@ test "the fields, the rain that's due and the way home go back with her" {
   var log = on_pippin(:eyrie)
   fly(edit log, tick => beats_short_of_the_eyrie.has(tick), until: 1300)
   expect orchards(log.today) == [(10, 0), (0, 12)]
-  log.go_back(false)
+  log.go_back()
   expect orchards(log.today) == [(1, 9), (0, 0)] and way(log.today) == (true, [1727])
-  log.go_back(true)
+  log.go_back()
   expect orchards(log.today) == [(0, 0), (0, 0)] and way(log.today) == (false, [])
   expect log.today.weather.clouds.is_empty() and log.today.goal == :eyrie
 }
@@ -134,7 +136,7 @@ test "short of the eyrie, she can fly the last circuit again and get home" {
   expect (log.today.status, log.today.bird.height) == (:short, 6521) and score(log.today) == (2, 54)
   expect way(log.today) == (true, [1727, 51014])
 
-  log.go_back(false)
+  log.go_back()
   expect (log.today.ticks, log.today.bird.height, log.today.bird.strength) == (2160, 4248, 399)
   expect orchards(log.today) == [(12, 10), (12, 10)] and way(log.today) == (true, [1727])
   expect not log.today.has_met_updraft and log.today.dusk_updrafts.is_empty()
@@ -167,14 +169,14 @@ test "on any island, after any going back, the day is one flown straight with th
 
     if not goes_back { break }
     var starts = [0, 720, 1440, 2160].filter(start => start < last_flown)
-    log.go_back(false)
+    log.go_back()
     while rng.chance(0.3) {
-      log.go_back(true)
+      log.go_back()
       _ = starts.pop()
     }
 
     start = starts.last() else 0
-    expect log.today.ticks == start and log.circuit == start / 720 + 1
+    expect log.today.ticks == start and log.circuit() == start / 720 + 1
     begun.retain(tick => tick < start)
   }
 

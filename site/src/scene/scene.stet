@@ -50,15 +50,17 @@ pub fn Scene.new(today: Flight, framing: Framing, width: F64, height: F64) -> Sc
   Scene { scenery: Scenery.of(today.island, today.goal), flyer: Flyer(today), camera }
 }
 
-// The camera stays where it was, so that it swoops in to the new flight. The title's clouds swell
-// into view, but those that she has gone back to are at once as they were.
-pub fn Scene.start_over(edit self, today: Flight, has_gone_back: Bool) {
+// The camera stays where it was, so that it swoops in to the new flight. Any clouds swell into
+// view.
+pub fn Scene.start_over(edit self, today: Flight) {
   @scenery = Scenery.of(today.island, today.goal)
   @flyer = Flyer(today)
   @billows.clear()
-  if has_gone_back {
-    billow.follow(edit @billows, today.weather.clouds, long_enough)
-  }
+}
+
+// Gives each cloud its whole size and its place at once.
+pub fn Scene.settle_clouds(edit self, today: Flight) {
+  billow.follow(edit @billows, today.weather.clouds, long_enough)
 }
 
 pub fn Scene.follow(edit self, today: Flight, tick_share: F64, elapsed: F64) {

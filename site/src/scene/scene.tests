@@ -76,9 +76,10 @@ test "from the first frame after going back, she, the clouds and the trees are t
     scene.follow(log.today, 0.0, 1.0 / 30.0)
   }
 
-  log.go_back(false)
+  log.go_back()
   expect scene.billows.any(each => not log.today.weather.clouds.any(it => it.id == each.cloud.id))
-  scene.start_over(log.today, true)
+  scene.start_over(log.today)
+  scene.settle_clouds(log.today)
   scene.follow(log.today, 0.0, 1.0 / 60.0)
   expect scene.flyer.place == 3000.0
   expect scene.billows.map(each => (each.cloud, each.place, each.radius))
