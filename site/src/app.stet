@@ -4,6 +4,7 @@ import widgets/shortcuts { Command }
 import widgets/tooltips
 import ./fingers
 import ./game
+import ./held_keys
 import ./hud { Hud }
 import ./pause { PauseDialog }
 import ./report { Report }
@@ -26,28 +27,21 @@ const commands = [
 
 var listener = shortcuts.Listener()
 
-// For each key, the number of the last flight on whose report it was pressed.
-var pressed_on_report = Map<Text, Int>()
-
 // During a flight, Space mustn't scroll the page or press a button that has kept the focus.
-fn claim_beat_key(event: KeyEvent) -> Bool {
-  is_hers = game.is_under_way and not game.is_paused and event.key is " " | "ArrowUp"
-  if is_hers { event.prevent_default() }
-  is_hers
-}
-
-// A key that's still down from before the report mustn't scroll it or move its focus.
-fn keep_report_still(event: KeyEvent) {
-  if not event.repeat { @pressed_on_report[event.key] = game.flight_number }
-  if @pressed_on_report.get(event.key) != game.flight_number { event.prevent_default() }
+fn keep_beat_key_from_browser(event: KeyEvent) {
+  if game.is_beat_key(event.key) { event.prevent_default() }
 }
 
 fn key_down(event: KeyEvent) {
-  if game.phase == :harvest { keep_report_still(event) }
-  if claim_beat_key(event) {
-    // A key that's still down from before she came to the nest mustn't set her going.
-    if not (event.repeat and game.is_waiting) { game.press(event.key) }
-  } else if not event.repeat and @listener.press(event, commands) is some(shortcut) {
+  keep_beat_key_from_browser(event)
+  if event.repeat { held_keys.repeat_on_page(event) } else { fresh_press(event) }
+}
+
+fn fresh_press(event: KeyEvent) {
+  held_keys.note_fresh_press(event.key)
+  if game.is_beat_key(event.key) {
+    game.press(event.key)
+  } else if @listener.press(event, commands) is some(shortcut) {
     match shortcut {
       :pause => game.pause()
       :mute => saved.toggle_sound()
@@ -58,7 +52,7 @@ fn key_down(event: KeyEvent) {
 }
 
 fn key_up(event: KeyEvent) {
-  _ = claim_beat_key(event)
+  keep_beat_key_from_browser(event)
   game.release(event.key)
 }
 

@@ -122,6 +122,9 @@ pub fn pause() {
 
 pub fn resume() { @is_paused = false }
 
+// These keys are hers only while a flight is under way and isn't paused.
+pub fn is_beat_key(key: Str) -> Bool { @is_under_way and not @is_paused and key is " " | "ArrowUp" }
+
 pub fn press(control: Str) {
   if @is_waiting { @log.set_going() }
   if @held.has(control) { return }

@@ -1,6 +1,7 @@
 import widgets/dialog
 import widgets/shortcuts { Command }
 import ./game
+import ./held_keys
 import ./help
 
 // The dialog keeps its keys from the page, so it has to hear P for itself.
@@ -10,8 +11,7 @@ var listener = shortcuts.Listener()
 
 fn key_down(event: KeyEvent) {
   if event.repeat {
-    // A key that's still down from the flight mustn't close the dialog or press its button.
-    if event.key is "Escape" | "Enter" | " " { event.prevent_default() }
+    held_keys.repeat_in_pause_dialog(event)
   } else if @listener.press(event, commands) is not none {
     game.resume()
   }
