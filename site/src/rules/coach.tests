@@ -2,6 +2,9 @@ import ./harvest
 import ./helpers { back_under_her_cloud, sample_island }
 import ./recordings
 
+// The hint in a flight for the nest, on an island that teaches flying.
+fn hint(today: Flight) -> Hint? { hint_on(:pippin, today, none) }
+
 // The hints that a player sees, in order, who holds the key in just these ticks.
 fn hints_until(last_tick: Int, hold_from: Int, hold_to: Int) -> List<Hint> {
   var today = Flight(sample_island()), seen = List<Hint>()
@@ -81,10 +84,25 @@ test "in thin air, she isn't told of an updraft that doesn't reach her" {
   expect hints == [:updraft, none, :updraft]
 }
 
+// A plain model of the hints on flying.
+fn expected_hint(today: Flight) -> Hint? {
+  draft = today.air_at(today.place).draft
+  is_storm_new = today.weather.clouds.any(cloud => 0 < cloud.storm_age < 100)
+  if today.bird.strength < 60 { return :spent }
+  if is_damp_within(today, 0) and not is_storm_new { return :over_mist }
+  if outlook.glide_path(today, 50).any(it => it.is_scrape) { return :too_low }
+  if is_storm_new { return :brewing }
+  if draft == :down { return :downdraft }
+  if draft == :up { return :updraft }
+  if is_damp_within(today, 8) { :mist_ahead } else { none }
+}
+
 test "a flight for the nest has its hints on the first island, and none on the rest" {
+  is_held = each(true, false)
   var today = Flight(Level.pippin.island())
   while today.status == :flying {
-    expect hint_on(:pippin, today, none) == hint(today) and hint_on(:haymaker, today, none) is none
-    today.advance(true)
+    expect hint_on(:pippin, today, none) == expected_hint(today)
+    expect hint_on(:haymaker, today, none) is none
+    today.advance(is_held or recordings.wants_beat(:pippin, today))
   }
 }
