@@ -130,7 +130,7 @@ view Effort(ledger: Ledger) {
     </li>
     <li>
       <i class="dry"></i>
-      "{(ledger.dry_beats - ledger.wasted_beats).with_noun("beat", "beats")} lifted only her."
+      "{ledger.dry_beats.with_noun("beat", "beats")} lifted only her."
       if ledger.wasted_beats > 0 {
         " Another {ledger.wasted_beats} lifted nothing, in thin air."
       }
