@@ -13,3 +13,10 @@ test "on the five islands, no play gets her to the eyrie without a strong updraf
 
   expect no_eyrie_unaided(level.island(), held)
 }
+
+test "with today's tuning, the proof's figures come to these" {
+  expect top_climbs == [78, 72, 67, 293, 257, 226, 199, 176, 156, 139, 125, 113, 102, 93, 85]
+  expect (most_excess, longest_fade) == (233, 27)
+  expect (slowest_sink, sunk_short, sinking_ticks, late_ticks) == (30, 7419, 77, 104)
+  expect (stroke_share, most_gain, most_reach, overstatement) == (108, 144, 7712, 113)
+}
