@@ -45,15 +45,28 @@ li { margin: 0 }
 .hay :global(svg) { color: #b9850f }
 .short { color: #b92d17; font-weight: 600 }
 
-.key { display: grid; gap: 0.35rem; font-size: 0.88rem }
+.key {
+  /* The map's colors. scene/chart.stet has them too, by the same names, so change both together. */
+  --paper: #f3e7cb;
+  --ink: #4a3a28;
+  --water: #1468d4;
+  --effort: #d63d25;
+  --approach: #cfa3ff;
+  --updraft: #8a2be2;
+
+  display: grid;
+  gap: 0.35rem;
+  font-size: 0.88rem;
+}
+
 .key li { display: grid; grid-template-columns: 1.5rem 1fr; align-items: baseline }
-.key i { justify-self: center; margin-right: 0.4rem; background: #1468d4 }
+.key i { justify-self: center; margin-right: 0.4rem; background: var(--water) }
 .wet { width: 0.75rem; height: 0.75rem; border-radius: 50% }
 .rain { width: 0.55rem; height: 0.55rem; border-radius: 0 50% 50%; rotate: 45deg }
-.key .dry { width: 3px; height: 0.75rem; border-radius: 2px; background: #d63d25 }
-.key .track { width: 1rem; height: 1px; background: #4a3a28; align-self: center }
-.key .approach { width: 1rem; height: 0.6rem; background: #cfa3ff }
-.key .updraft { width: 1rem; height: 0.7rem; border: 2px dashed #8a2be2; background: none }
+.key .dry { width: 3px; height: 0.75rem; border-radius: 2px; background: var(--effort) }
+.key .track { width: 1rem; height: 1px; background: var(--ink); align-self: center }
+.key .approach { width: 1rem; height: 0.6rem; background: var(--approach) }
+.key .updraft { width: 1rem; height: 0.7rem; border: 2px dashed var(--updraft); background: none }
 
 footer {
   position: sticky;
@@ -81,8 +94,8 @@ footer button:not(.primary):hover { background: #e6d6b2 }
 
 /* The map's colors aren't forced, so its key's marks keep theirs, each on a scrap of its paper. */
 @media (forced-colors: active) {
-  .key i { --paper: #f3e7cb; forced-color-adjust: none; box-shadow: 0 0 0 3px var(--paper) }
+  .key i { forced-color-adjust: none; box-shadow: 0 0 0 3px var(--paper) }
   .key .track { height: 6px; border-block: 2px solid var(--paper) }
-  .key .approach { border: 1px solid #4a3a28 }
+  .key .approach { border: 1px solid var(--ink) }
   .key .updraft { background: var(--paper) }
 }

@@ -6,7 +6,7 @@ import ../rules/eyrie
 import ../rules/flight { Beat, Flight }
 import ../rules/ring
 import ./camera { Camera, Point }
-import ./guides { violet }
+import ./guides
 import ./paint { Pen }
 import ./patches { Patch }
 import ./space
@@ -14,10 +14,13 @@ import ./space
 // How far the map reaches from the island's center, as a multiple of the ring's radius.
 pub const reach = 2.08
 
+// The map's colors. Its key in report.css has them too, by the same names, so change both together.
 const paper = "#f3e7cb"
 const ink = "#4a3a28"
 const water = "#1468d4"
 const effort = "#d63d25"
+const approach = "#cfa3ff"
+const updraft = guides.violet
 
 const first_track = 1.53
 const track_gap = 0.1
@@ -72,11 +75,11 @@ fn on_last_track(camera: Camera, from: F64, length: F64, half_width: F64) -> Lis
 // The approach is shaded, and each strong updraft is outlined for as far as it reached at dusk.
 fn draw_way_home(pen: Pen, camera: Camera, today: Flight) {
   start = guides.approach_start(today.island)
-  paint.polygon(pen, on_last_track(camera, start, F64(eyrie.approach_length), 0.048), "#cfa3ff")
+  paint.polygon(pen, on_last_track(camera, start, F64(eyrie.approach_length), 0.048), approach)
   pen.set_line_dash([0.035 * camera.shot.zoom])
   for each in today.dusk_updrafts {
     (from, length) = (F64(each.place - each.radius()), F64(2 * each.radius()))
-    paint.line(pen, on_last_track(camera, from, length, 0.075), violet, 0.016 * camera.shot.zoom)
+    paint.line(pen, on_last_track(camera, from, length, 0.075), updraft, 0.016 * camera.shot.zoom)
   }
 
   pen.set_line_dash([])
@@ -85,10 +88,10 @@ fn draw_way_home(pen: Pen, camera: Camera, today: Flight) {
 // A track is drawn as far as she flew it, and ends in a cross if she came down.
 fn draw_track(pen: Pen, camera: Camera, today: Flight, circuit: Int) {
   (start, radius) = (F64(today.island.nest), track_radius(circuit))
-  paint.line(pen, arc(camera, start, F64(ring.length), radius), "#4a3a281c", 1.0)
+  paint.line(pen, arc(camera, start, F64(ring.length), radius), "{ink}1c", 1.0)
   flown = today.distance - (circuit - 1) * ring.length
   if flown <= 0 { return }
-  paint.line(pen, arc(camera, start, F64(min(flown, ring.length)), radius), "#4a3a28aa", 1.2)
+  paint.line(pen, arc(camera, start, F64(min(flown, ring.length)), radius), "{ink}aa", 1.2)
   if today.status == :grounded and flown <= ring.length {
     end = camera.project(space.on_ring(F64(today.place), radius: radius))
     for slope in [-1.0, 1.0] {

@@ -13,9 +13,11 @@ import ./space { Spot }
 const thin_ink = "#8ff3ff"
 const thin_edge = "#123a66"
 
-// All that's about her way home is in violet, which nothing else is.
+// All that's about her way home is in violet, which nothing else is. This one is also
+// `updraft`, among the map's colors in chart.stet and report.css.
 pub const violet = "#8a2be2"
 const pale_violet = "#f3e3ff"
+const approach_curtain = "#b06cff38"
 
 // The shape of a cloud that reaches 100 each way.
 const silhouette = "M-74 14C-112 14-108-32-70-32C-68-62-34-68-20-54C-4-84 44-76 46-44"
@@ -62,7 +64,7 @@ pub fn draw_approach(pen: Pen, camera: Camera, island: Island) {
 
   top = places.map(place => at(camera, place, F64(eyrie.height)))
   hem = places.map(place => at(camera, place, space.ground_height(island, place)))
-  paint.polygon(pen, top + hem.reversed(), "#b06cff38")
+  paint.polygon(pen, top + hem.reversed(), approach_curtain)
   (frame, width) = ([hem[0]] + top + [hem[hem.size - 1]], max(camera.shot.zoom / 170.0, 1.5))
   paint.line(pen, frame, "{pale_violet}aa", width + 2.0)
   paint.line(pen, frame, violet, width)
