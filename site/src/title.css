@@ -1,6 +1,10 @@
 .title {
   position: absolute;
   inset: 0;
+  display: grid;
+  /* The second row is empty room under the islands, which large text can take without a scroll. */
+  grid-template: minmax(0, 1fr) clamp(0.6rem, 2.5vh, 1.5rem) / 100%;
+  align-items: start;
   overflow-y: auto;
   /* A scroll bar would take width, and could wrap a title that fits without one. */
   scrollbar-width: none;
@@ -20,11 +24,18 @@
   padding: clamp(0.6rem, 4vh, 2.5rem) 0.6rem 0;
 }
 
-/* The room under the islands gives way to large text, so a title that only just fits doesn't scroll. */
-.contents::after { content: ""; flex: 1 0 0px; max-height: clamp(0.6rem, 2.5vh, 1.5rem); margin-top: -0.8rem }
+/* A title that's taller than the window scrolls anyway, so this gives it a margin at its foot.
+   CSS can't ask whether it overflows, but multiplying the overflow by a large number comes to the
+   same: the height is 0 if it fits, and the whole margin if it's over by a fraction of a pixel. */
+.contents::after {
+  --overflow: calc(100% - 100dvh);
+  --large-number: 99;
 
-/* One that's taller than the window scrolls anyway, and this gives it that room again. */
-.contents::before { content: ""; position: absolute; inset: 100% 0 auto; height: min((100% - 100dvh) * 99, 0.6rem) }
+  content: "";
+  position: absolute;
+  inset: 100% 0 auto;
+  height: clamp(0px, var(--overflow) * var(--large-number), 0.6rem);
+}
 
 hgroup { text-shadow: 0 2px 14px #16204ab0 }
 h1 { font-size: clamp(1.9rem, min(5.5vw, 8.5vh), 4.6rem); line-height: 1.05; color: inherit }
