@@ -39,6 +39,18 @@ test "a storm's rain is due as soon as it's raised, and only on the orchard down
   expect tab.is_visible("A storm is brewing. The drops show where it will rain.")
 }
 
+// The tests of saved scores follow the hints for the rest of the day.
+test "a first flight begins as README.md says" {
+  tab = open_title()
+  tab.click("Fly Pippin Isle")
+  tab.press("space")
+  wait(3100ms)
+  expect tab.has_text(css(".prompt"), "Beat now!") and tab.count(css(".due")) == 0
+  tab.key_down("space")
+  expect becomes_true(3s, () => tab.has_text(css(".prompt"), "A storm is brewing."))
+  expect tab.texts(css(".fields li:has(.due) strong")) == ["Pippin Vale"]
+}
+
 test "touching the ground costs a plume" {
   tab = open_on_the_nest()
   tab.press("space")
